@@ -1,0 +1,87 @@
+// Delivery hours, named as the local clock shows them.
+import time { Date, YearMonth }
+
+pub type HourOfDay = Int where 0 <= it < 24
+
+// When the clocks go back, two hours in a row have the same name.
+pub data Hour { date: Date, start: HourOfDay }
+
+pub Hour is Shown {
+  fn text(self) -> Text { "{@date} {clock_text(@start)}" }
+}
+
+pub fn clock_text(hour: HourOfDay) -> Text { "{hour.zero_pad(2)}:00" }
+
+pub type ClockChange = skips(HourOfDay) | repeats(HourOfDay)
+pub type ClockChanges = Map<Date, ClockChange>
+
+// How many hours begin at this time on the clock, on a day with this change.
+pub spec fn times_shown(start: HourOfDay, change: ClockChange?) -> Int {
+  match change {
+    some(:skips(skipped)) if skipped == start => 0
+    some(:repeats(repeated)) if repeated == start => 2
+    else => 1
+  }
+}
+
+pub fn hours_of_day(date: Date, change: ClockChange?) -> List<Hour> {
+  claim result.size == match change {
+    none => 24
+    some(:skips(_)) => 23
+    some(:repeats(_)) => 25
+  }
+
+  claim every hour: Hour {
+    result.count(listed => listed == hour)
+      == if hour.date == date { times_shown(hour.start, change) } else { 0 }
+  }
+
+  var hours = List<Hour>()
+  for start in 0..24 {
+    invariant hours.size == match change {
+      some(:skips(skipped)) if skipped < start => start - 1
+      some(:repeats(repeated)) if repeated < start => start + 1
+      else => start
+    }
+
+    invariant every hour: Hour {
+      hours.count(listed => listed == hour)
+        == if hour.date == date and hour.start < start {
+          times_shown(hour.start, change)
+        } else {
+          0
+        }
+    }
+
+    if change != :skips(start) { hours.push(Hour { date, start }) }
+    if change == :repeats(start) { hours.push(Hour { date, start }) }
+  }
+
+  hours
+}
+
+// Lists a month's hours in the order in which they pass.
+pub fn hours_of_month(month: YearMonth, changes: ClockChanges) -> List<Hour> {
+  claim every hour: Hour {
+    result.count(listed => listed == hour)
+      == if hour.date.year_month() == month {
+        times_shown(hour.start, changes.get(hour.date))
+      } else {
+        0
+      }
+  }
+
+  var hours = List<Hour>()
+  for days_before in 0..time.days_in_month(month.year, month.month) {
+    invariant every hour: Hour {
+      is_done = hour.date.year_month() == month and hour.date.day <= days_before
+      hours.count(listed => listed == hour)
+        == if is_done { times_shown(hour.start, changes.get(hour.date)) } else { 0 }
+    }
+
+    date = Date { year: month.year, month: month.month, day: days_before + 1 }
+    hours.append(hours_of_day(date, changes.get(date)))
+  }
+
+  hours
+}
