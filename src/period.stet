@@ -1,0 +1,55 @@
+// The standard delivery periods, written 2028, 2028-Q2 and 2028-05.
+import time { YearMonth }
+
+pub type Quarter = Int where 1 <= it <= 4
+pub type Period = year(time.Year) | quarter(time.Year, Quarter) | month(YearMonth)
+
+pub Period is Shown {
+  fn text(self) -> Text {
+    match self {
+      :year(year) => year.zero_pad(4)
+      :quarter(year, quarter) => "{year.zero_pad(4)}-Q{quarter}"
+      :month(month) => "{month}"
+    }
+  }
+}
+
+pub Period is FromText {
+  misfit = "must be a period such as 2028, 2028-Q2 or 2028-05"
+
+  fn read(text: Str) -> Period? {
+    (digits, part) = text.cut('-')
+    if digits.size != 4 { return none }
+    year = try time.Year.of(try digits.parse_digits(10))
+    within_year = part else return :year(year)
+    quarter = within_year.strip_prefix("Q") else return :month(try YearMonth.parse(text))
+    :quarter(year, try Quarter.of(try quarter.parse_digits(10)))
+  }
+}
+
+pub fn Period.has(self, month: YearMonth) -> Bool {
+  match self {
+    :year(year) => month.year == year
+    :quarter(year, quarter) => month.year == year and 3 * quarter - 2 <= month.month <= 3 * quarter
+    :month(only) => month == only
+  }
+}
+
+pub fn Period.month_count(self) -> Int {
+  match self {
+    :year(_) => 12
+    :quarter(_, _) => 3
+    :month(_) => 1
+  }
+}
+
+// Returns a year's quarters, or a quarter's months.
+pub fn Period.parts(self) -> List<Period> {
+  match self {
+    :year(year) => List.filled_by(4, i => Period.quarter(year, i + 1))
+    :quarter(year, quarter) => {
+      List.filled_by(3, i => Period.month(YearMonth { year, month: 3 * quarter - 2 + i }))
+    }
+    :month(_) => []
+  }
+}
