@@ -1,9 +1,11 @@
 // Values that several modules' tests share.
 import time { Date, YearMonth }
-import ./blocks { Block, PeakHours, Product, Shape }
-import ./calendar { ClockChange, ClockChanges }
+import ./blocks { Block, Definitions, PeakHours, Product, Shape }
+import ./calendar { ClockChange, ClockChanges, Hour }
+import ./coverage { Limits }
 import ./period { Period }
-import ./units { Mw }
+import ./portfolio { Demand, MonthForecast, Portfolio }
+import ./units { Mw, Power }
 
 pub fn day(text: Str) -> Date { Date.parse(text) else panic("not a date") }
 pub fn month_of(text: Str) -> YearMonth { YearMonth.parse(text) else panic("not a month") }
@@ -33,3 +35,15 @@ pub fn peak_between(from: Int, to: Int, last_weekday: Int) -> PeakHours {
 }
 
 pub fn weekday_peak() -> PeakHours { peak_between(8, 20, last_weekday: 5) }
+
+// It has lots of 1 MW, limits of 90% and 110%, and no purchases or prices yet.
+pub fn portfolio_of(first: Str, last: Str, demand_in: fn(Hour) -> Power) -> Portfolio {
+  months = month_of(first).through(month_of(last)).map(month => {
+    hours = calendar.hours_of_month(month, german_changes())
+    demand = hours.map(hour => Demand { hour, power: demand_in(hour) })
+    MonthForecast { month, demand, limits: Limits { min: 90, max: 110 } }
+  })
+
+  definitions = Definitions { base_lot: 1, peak_lot: 1, peak_hours: weekday_peak() }
+  Portfolio { months, definitions, existing: [], prices: Map() }
+}

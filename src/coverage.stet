@@ -1,0 +1,40 @@
+// A month's coverage is the energy bought for it, as a share of its forecast.
+import ./units { Mwh }
+
+pub type Percent = Decimal(2)
+pub type Limit = Percent where 0 <= it <= 1000
+pub data Limits { min: Limit, max: Limit } where min <= max
+pub type Status = under | within | over
+
+// Compares exact amounts, so that rounding can't hide a breach.
+pub fn Limits.status(self, bought: Mwh, forecast: Mwh) -> Status {
+  require forecast >= 0
+  claim (result is :under) == (bought.units * 10_000 < forecast.units * @min.units)
+  claim (result is :over) == (bought.units * 10_000 > forecast.units * @max.units)
+
+  // Whatever the rule, power that nobody needs is flagged, and so is demand with nothing bought.
+  claim if forecast == 0 and bought > 0 { result is :over }
+  claim if forecast > 0 and bought == 0 and @min > 0 { result is :under }
+
+  // A perfect cover isn't, unless the limits rule it out.
+  claim if bought == forecast and @min <= 100 <= @max { result is :within }
+
+  if scaled(bought, 100) < scaled(forecast, @min) { return :under }
+  if scaled(bought, 100) > scaled(forecast, @max) { return :over }
+  :within
+}
+
+fn scaled(energy: Mwh, share: Percent) -> i128 { i128(energy.units) * share.units }
+
+test "the limits themselves are within, and a kilowatt-hour beyond them isn't" {
+  limits = Limits { min: 95, max: 102.5 }
+  expect limits.status(949_999.999, 1_000_000) == :under
+  expect limits.status(950_000, 1_000_000) == :within
+  expect limits.status(1_025_000, 1_000_000) == :within
+  expect limits.status(1_025_000.001, 1_000_000) == :over
+}
+
+test "a month with no demand is within its limits until something is bought" {
+  expect Limits { min: 95, max: 105 }.status(0, 0) == :within
+  expect Limits { min: 95, max: 105 }.status(0.001, 0) == :over
+}
