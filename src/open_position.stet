@@ -1,0 +1,71 @@
+// What a month still needs after its existing purchases, arranged so that the search can work out
+// the mismatch of any amount of base and peak without visiting each hour.
+import ./blocks { Shape }
+import ./portfolio { MonthForecast, Portfolio }
+import ./units { Mw, Mwh, for_one_hour }
+
+// Some hours' needs in rising order. `sums[n]` is the total of the first n.
+type Curve { needs: List<Mw>, sums: List<Mw> }
+
+fn Curve.new(take needs: List<Mw>) -> Curve {
+  needs.sort()
+  var sums: List<Mw> = [0]
+  for i, need in needs { sums.push(sums[i] + need) }
+  Curve { needs, sums }
+}
+
+// Counts the hours that `supply` covers, given that it covers at least `known` of them.
+fn Curve.hours_covered(self, supply: Mw, known: Size = 0) -> Size {
+  var covered = known
+  while covered < @needs.size and @needs[covered] <= supply { covered += 1 }
+  covered
+}
+
+fn Curve.mismatch(self, supply: Mw, hours_covered: Size) -> Mwh {
+  surplus = supply * hours_covered - @sums[hours_covered]
+  shortage = @sums[@needs.size] - @sums[hours_covered] - supply * (@needs.size - hours_covered)
+  for_one_hour(surplus + shortage)
+}
+
+// Returns the least supply that covers more than half of the hours. From there on, more power adds
+// surplus in more hours than it removes shortage.
+fn covers_most(needs: [Mw]) -> Mw {
+  if needs.is_empty() { 0 } else { max(needs.sorted()[needs.size / 2], 0) }
+}
+
+pub type OpenPosition { peak: Curve, off_peak: Curve }
+
+pub fn OpenPosition.new(month: MonthForecast, portfolio: Portfolio) -> OpenPosition {
+  peak_hours = portfolio.definitions.peak_hours
+  var peak = List<Mw>(), off_peak = List<Mw>()
+  for demand in month.demand {
+    need = demand.power - blocks.delivery(portfolio.existing, demand.hour, peak_hours)
+    if peak_hours.has(demand.hour) { peak.push(need) } else { off_peak.push(need) }
+  }
+
+  OpenPosition { peak: Curve(peak), off_peak: Curve(off_peak) }
+}
+
+// More than this much of one shape never helps the month, however much of the other it gets.
+pub fn OpenPosition.most_useful(self, shape: Shape) -> Mw {
+  match shape {
+    :base => covers_most(@peak.needs + @off_peak.needs)
+    :peak => covers_most(@peak.needs)
+  }
+}
+
+// How well some new purchases suit a month.
+pub data Fit { mismatch: Mwh }
+
+// A run of amounts to try: always `base`, with `first_peak` and then one more `peak_lot` each time.
+pub data Run { base: Mw, first_peak: Mw, peak_lot: Mw, size: Size }
+
+pub fn OpenPosition.each_fit(self, run: Run, visit: fn(Int, Fit)) {
+  off_peak = @off_peak.mismatch(run.base, @off_peak.hours_covered(run.base))
+  var covered: Size = 0
+  for at in 0..run.size {
+    peak = run.first_peak + run.peak_lot * at
+    covered = @peak.hours_covered(run.base + peak, known: covered)
+    visit(at, Fit { mismatch: off_peak + @peak.mismatch(run.base + peak, covered) })
+  }
+}
