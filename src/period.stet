@@ -35,21 +35,34 @@ pub fn Period.has(self, month: YearMonth) -> Bool {
   }
 }
 
-pub fn Period.month_count(self) -> Int {
+pub fn Period.months(self) -> List<YearMonth> {
+  claim every month: YearMonth { result.has(month) == @has(month) }
+
   match self {
-    :year(_) => 12
-    :quarter(_, _) => 3
-    :month(_) => 1
+    :year(year) => months_of(year, 1, 12)
+    :quarter(year, quarter) => months_of(year, 3 * quarter - 2, 3 * quarter)
+    :month(month) => [month]
   }
+}
+
+fn months_of(year: time.Year, first: time.Month, last: time.Month) -> List<YearMonth> {
+  var months = List<YearMonth>()
+  for month in first..last + 1 {
+    invariant every other: YearMonth {
+      months.has(other) == (other.year == year and first <= other.month < month)
+    }
+
+    months.push(YearMonth { year, month })
+  }
+
+  months
 }
 
 // Returns a year's quarters, or a quarter's months.
 pub fn Period.parts(self) -> List<Period> {
   match self {
     :year(year) => List.filled_by(4, i => Period.quarter(year, i + 1))
-    :quarter(year, quarter) => {
-      List.filled_by(3, i => Period.month(YearMonth { year, month: 3 * quarter - 2 + i }))
-    }
+    :quarter(_, _) => @months().map(month => Period.month(month))
     :month(_) => []
   }
 }

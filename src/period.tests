@@ -18,7 +18,7 @@ test "a quarter has its three months" {
 test "each month of a year or a quarter is in just one of its parts" {
   period = period_of(each("2028", "2028-Q1", "2028-Q2", "2028-Q3", "2028-Q4"))
   months = month_of("2027-01").through(month_of("2029-12"))
-  expect months.count(month => period.has(month)) == period.month_count()
+  expect months.filter(month => period.has(month)) == period.months()
   for month in months {
     expect period.parts().count(part => part.has(month)) == if period.has(month) { 1 } else { 0 }
   }

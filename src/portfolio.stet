@@ -3,6 +3,7 @@ import time { YearMonth }
 import ./blocks { Block, Definitions, Product }
 import ./calendar { Hour }
 import ./coverage { Limits }
+import ./period { Period }
 import ./units { Power, Price }
 
 pub data Demand { hour: Hour, power: Power }
@@ -13,4 +14,12 @@ pub data Portfolio {
   definitions: Definitions,
   existing: List<Block>,
   prices: Map<Product, Price>,
+}
+
+pub fn Portfolio.has_forecast_for(self, period: Period) -> Bool {
+  claim result == every month: YearMonth {
+    if period.has(month) { @months.any(forecast => forecast.month == month) }
+  }
+
+  period.months().all(month => @months.any(forecast => forecast.month == month))
 }

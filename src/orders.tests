@@ -1,0 +1,24 @@
+import ./fixtures { portfolio_of, product }
+
+test "a product needs a price, and a forecast for all of its months" {
+  var given = portfolio_of("2028-02", "2028-06", _ => 10)
+  for name in ["base 2028", "base 2028-Q1", "base 2028-Q2", "base 2028-07"] {
+    given.prices[product(name)] = 80
+  }
+
+  expect offer_for(product("base 2028-Q2"), given)?.hours == 91 * 24
+  expect offer_for(
+    product(each("base 2028", "base 2028-Q1", "base 2028-07", "peak 2028-Q2")),
+    given,
+  ) is none
+}
+
+test "an order's cost counts the short day, and is rounded once" {
+  var given = portfolio_of("2028-03", "2028-03", _ => 10)
+  given.definitions.base_lot = 0.1
+  given.prices[product("base 2028-03")] = 80.05
+  offer = offer_for(product("base 2028-03"), given) else panic("it has a price")
+  order = Order { offer, lots: 3 }
+  expect order.energy() == 222.9    // 0.3 MW for 743 hours
+  expect order.cost() == 17_843.15  // from 17,843.145
+}
