@@ -1,0 +1,187 @@
+// Finds the best order list exactly, by dynamic programming over years, quarters and months.
+//
+// Periods nest, so all that a period needs to know about the longer ones around it is how many base
+// and peak lots they hold. Given that, its parts can be planned apart from each other. So each
+// period has a table of its best score for each holding, which is made from its parts' tables.
+//
+// Only one row of each table is kept at a time. A row has one number of base lots and every number
+// of peak lots, and the rows go from the most base to the least, since orders only add.
+import ./blocks { Product, Shape }
+import ./open_position { OpenPosition, Run }
+import ./orders { LotCount, Offer, Order }
+import ./period { Period }
+import ./portfolio { Portfolio }
+import ./units { Mwh }
+
+// Lower is better, and each field only breaks the ties of those before it.
+data Score { mismatch: Mwh = 0, orders: Int = 0, cost: i128 = 0 }
+Score is Ordered
+
+fn Score.plus(self, other: Score) -> Score {
+  Score {
+    mismatch: @mismatch + other.mismatch,
+    orders: @orders + other.orders,
+    cost: @cost + other.cost,
+  }
+}
+
+// An offer, and what ordering it adds to a score.
+data Choice { offer: Offer, per_order: Score, lot_cost: i128 }
+
+// Returns the better of `as_is` and ordering some lots. It's called for each holding from the
+// largest down, and `with_more` carries the best score that an order can reach, if there's room
+// for one.
+fn Choice.best(self, as_is: Score, edit with_more: Score?) -> Score {
+  var best = as_is, reached = as_is.plus(@per_order)
+  if with_more is some(ordered) {
+    if ordered < best { best = ordered }
+    if ordered < reached { reached = ordered }
+  }
+
+  with_more = reached.plus(Score { cost: @lot_cost })
+  best
+}
+
+// Returns none if that many lots can't be ordered.
+fn order_score(choice: Choice?, lots: Int) -> Score? {
+  if lots == 0 { return Score {} }
+  chosen = try choice
+  chosen.per_order.plus(Score { cost: chosen.lot_cost * lots })
+}
+
+data Lots { base: Int = 0, peak: Int = 0 }
+
+fn Lots.max(self, other: Lots) -> Lots {
+  Lots { base: max(@base, other.base), peak: max(@peak, other.peak) }
+}
+
+type Content = month(OpenPosition) | parts(List<Node>)
+
+type Node {
+  content: Content,
+  base: Choice?,
+  peak: Choice?,
+  most_useful: Lots,  // Holding more than this helps none of the period's months.
+  row: List<Score> = [],
+  with_more_base: List<Score?> = [],
+}
+
+fn Node.new(period: Period, portfolio: Portfolio) -> Node {
+  base = choice_of(Product { shape: :base, period }, portfolio)
+  peak = choice_of(Product { shape: :peak, period }, portfolio)
+  if portfolio.months.first_where(forecast => period == :month(forecast.month)) is some(forecast) {
+    position = OpenPosition(forecast, portfolio)
+    most_useful = Lots {
+      base: useful_lots(position, :base, portfolio),
+      peak: useful_lots(position, :peak, portfolio),
+    }
+
+    return Node { content: :month(position), base, peak, most_useful }
+  }
+
+  // A month with no forecast gets here too. It has no parts, and so adds nothing to a score.
+  parts = period.parts().map(part => Node(part, portfolio))
+  var most_useful = Lots {}
+  for part in parts { most_useful = most_useful.max(part.most_useful) }
+  Node { content: :parts(parts), base, peak, most_useful }
+}
+
+fn choice_of(product: Product, portfolio: Portfolio) -> Choice? {
+  offer = try orders.offer_for(product, portfolio)
+  Choice { offer, per_order: Score { orders: 1 }, lot_cost: offer.exact_lot_cost() }
+}
+
+fn useful_lots(position: OpenPosition, shape: Shape, portfolio: Portfolio) -> Int {
+  position.most_useful(shape).units.ceil_div(portfolio.definitions.lot(shape).units)
+}
+
+fn Node.start_table(edit self, row_size: Size) {
+  @row = List.filled(row_size, Score {})
+  @with_more_base = List.filled(row_size, none)
+  if edit @content is :parts(parts) {
+    for edit part in parts { part.start_table(row_size) }
+  }
+}
+
+// Fills the next row, supposing that this period's own products aren't ordered.
+fn Node.score_content(edit self, run: Run) {
+  match edit @content {
+    :month(position) =>
+      position.each_fit(run, (at, fit) => { @row[at] = Score { mismatch: fit.mismatch } })
+    :parts(parts) => {
+      for edit score in @row { score = Score {} }
+      for edit part in parts {
+        part.score_content(run)
+        part.allow_own_orders()
+        for at, score in part.row { @row[at] = @row[at].plus(score) }
+      }
+    }
+  }
+}
+
+fn Node.allow_own_orders(edit self) {
+  if @peak is some(peak) {
+    var with_more_peak: Score? = none
+    for at in reverse 0..@row.size { @row[at] = peak.best(@row[at], edit with_more_peak) }
+  }
+
+  if @base is some(base) {
+    for at in 0..@row.size { @row[at] = base.best(@row[at], edit @with_more_base[at]) }
+  }
+}
+
+// Returns the best amounts of this period's own products, if the longer periods hold `held`.
+fn Node.best_lots(edit self, held: Lots, definitions: blocks.Definitions) -> Lots {
+  most = @most_useful.max(held)
+  size = most.peak - held.peak + 1
+  peak_lot = definitions.peak_lot
+  @start_table(size)
+
+  var best: (Score, Lots)? = none
+  for base in reverse held.base..=most.base {
+    @score_content(Run {
+      base: definitions.base_lot * base,
+      first_peak: peak_lot * held.peak,
+      peak_lot,
+      size,
+    })
+
+    base_order = order_score(@base, base - held.base) else continue
+
+    // A full tie goes to the first that's seen, which has the most in the longer product.
+    for peak in reverse 0..size {
+      peak_order = order_score(@peak, peak) else continue
+      score = @row[peak].plus(base_order).plus(peak_order)
+      if best is some((lowest, _)) and lowest <= score { continue }
+      best = (score, Lots { base: base - held.base, peak })
+    }
+  }
+
+  (_, lots) = best else panic("ordering nothing is always possible")
+  lots
+}
+
+fn Node.add_orders(edit self, held: Lots, definitions: blocks.Definitions, edit list: List<Order>) {
+  var own = Lots {}
+  if @base is not none or @peak is not none { own = @best_lots(held, definitions) }
+  for (choice, lots) in [(@base, own.base), (@peak, own.peak)] {
+    if lots == 0 { continue }
+    list.push(Order { offer: choice?.offer else panic("only what's on offer is chosen"), lots })
+  }
+
+  if edit @content is :parts(parts) {
+    now_held = Lots { base: held.base + own.base, peak: held.peak + own.peak }
+    for edit part in parts { part.add_orders(now_held, definitions, edit list) }
+  }
+}
+
+// Each period's orders come before those of its parts.
+pub fn best_orders(portfolio: Portfolio) -> List<Order> {
+  var list = List<Order>()
+  for year in Set.of(portfolio.months.map(forecast => forecast.month.year)) {
+    var node = Node(:year(year), portfolio)
+    node.add_orders(Lots {}, portfolio.definitions, edit list)
+  }
+
+  list
+}

@@ -1,0 +1,64 @@
+import ./fixtures { block, period_of, portfolio_of, product, weekday_peak }
+
+// Offers all 34 products of 2028 at one price.
+fn with_all_prices(take given: Portfolio) -> Portfolio {
+  quarters = period_of("2028").parts()
+  for period in quarters + quarters.flat_map(quarter => quarter.parts()) + [period_of("2028")] {
+    for shape in Shape.all { given.prices[Product { shape, period }] = 80 }
+  }
+
+  given
+}
+
+fn planned(given: Portfolio) -> List<Text> {
+  best_orders(given).map(order => "{order.lots} {order.offer.product}")
+}
+
+test "steady demand takes two yearly orders, even if the quarters are cheaper" {
+  var given = with_all_prices(
+    portfolio_of("2028-01", "2028-12", hour => if weekday_peak().has(hour) { 14 } else { 10 })
+  )
+  given.prices[product("base 2028")] = 99
+  expect planned(given) == ["10 base 2028", "4 peak 2028"]
+}
+
+test "years, quarters and months are stacked" {
+  given = portfolio_of("2028-01", "2028-12", hour => match hour.date.month {
+    1 => 17
+    2 | 3 => 15
+    else => 10
+  })
+
+  expect planned(with_all_prices(given)) == ["10 base 2028", "5 base 2028-Q1", "2 base 2028-01"]
+}
+
+test "price decides between lists that are as good and as short" {
+  var given = with_all_prices(portfolio_of("2028-01", "2028-03", hour => match hour.date.month {
+    1 => 12
+    2 => 11
+    else => 10
+  }))
+
+  given.prices[product("base 2028-Q1")] = 79.99
+  expect planned(given) == ["10 base 2028-Q1", "2 base 2028-01", "1 base 2028-02"]
+  given.prices[product("base 2028-Q1")] = 80.01
+  expect planned(given) == ["12 base 2028-01", "11 base 2028-02", "10 base 2028-03"]
+}
+
+test "nothing is ordered if it would only turn shortage into as much surplus, or add surplus" {
+  var given = with_all_prices(portfolio_of("2028-01", "2028-12", _ => 10))
+  given.existing = [block("base 2028", each(9.5, 10, 30))]
+  given.prices[product("base 2028")] = -5
+  expect planned(given).is_empty()
+}
+
+test "a rare spike isn't bought" {
+  given = portfolio_of("2028-02", "2028-02", hour => if hour.start == 12 { 1_000_000 } else { 3 })
+  expect planned(with_all_prices(given)) == ["3 base 2028-02"]
+}
+
+test "a forecast may run into another year" {
+  var given = portfolio_of("2027-12", "2028-03", _ => 5)
+  given.prices[product("base 2027-12")] = 80
+  expect planned(with_all_prices(given)) == ["5 base 2027-12", "5 base 2028-Q1"]
+}
