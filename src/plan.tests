@@ -1,0 +1,138 @@
+// Compares plans with the best of every possible order list, in small markets. The model that
+// scores a list works on plain numbers, in kW and cents, and calls none of the program's code.
+import random
+import ./balance { Totals }
+import ./fixtures { block, peak_between, portfolio_of, product }
+import ./units { EurPerMwh, Mw }
+
+data Span { name: Str, first: Int, last: Int }
+
+const spans = [
+  Span { name: "2028", first: 1, last: 12 },
+  Span { name: "2028-Q1", first: 1, last: 3 },
+  Span { name: "2028-Q4", first: 10, last: 12 },
+  Span { name: "2028-01", first: 1, last: 1 },
+  Span { name: "2028-02", first: 2, last: 2 },
+  Span { name: "2028-03", first: 3, last: 3 },
+  Span { name: "2028-10", first: 10, last: 10 },
+]
+
+// No demand is above three lots, so this tries one more than could ever be needed.
+const most_lots = 4
+
+data Quote { name: Text, is_peak: Bool, first: Int, last: Int, lot: Int, price: Int }
+
+// Hours that are alike are counted together, to keep the model quick.
+data HourKind { is_peak: Bool, demand: Int, existing: Int }
+data Market { quotes: List<Quote>, months: List<Map<HourKind, Int>> }
+
+data Outcome { mismatch: Int = 0, orders: Int, cost: Int = 0, flagged: Int = 0 }
+
+fn Market.outcome(self, lots: [Int]) -> Outcome {
+  var outcome = Outcome { orders: lots.count(n => n > 0) }
+  for index, kinds in @months {
+    var bought = 0, forecast = 0
+    for kind, hours in kinds {
+      var supply = kind.existing
+      for q, quote in @quotes {
+        if quote.first <= index + 1 <= quote.last and (kind.is_peak or not quote.is_peak) {
+          supply += lots[q] * quote.lot
+          outcome.cost += lots[q] * quote.lot * quote.price * hours
+        }
+      }
+
+      outcome.mismatch += (kind.demand - supply).abs() * hours
+      bought += supply * hours
+      forecast += kind.demand * hours
+    }
+
+    if bought * 100 < forecast * 90 or bought * 100 > forecast * 110 { outcome.flagged += 1 }
+  }
+
+  outcome
+}
+
+fn Market.every_outcome(self) -> List<Outcome> {
+  choices = most_lots + 1
+  List.filled_by(choices.pow(@quotes.size), number => {
+    @outcome(List.filled_by(@quotes.size, digit => number / choices.pow(digit) % choices))
+  })
+}
+
+// Makes up one case, both as the program sees it and as the model does. It draws from few values,
+// so that there are often ties.
+fn random_case(seed: Int) -> (Portfolio, Market) {
+  var rng = random.new(seed)
+  patterns = List.filled_by(3, _ => List.filled_by(4, _ => 500 * rng.below(7)))
+  by_month = List.filled_by(12, _ => patterns[rng.below(3)])
+  var given = portfolio_of(
+    "2028-01",
+    "2028-12",
+    hour => Mw.units(by_month[hour.date.month - 1][hour.start / 6]),
+  )
+
+  (from, to, last_weekday) = [(8, 20, 5), (6, 18, 7), (0, 6, 7), (0, 24, 7)][rng.below(4)]
+  given.definitions.peak_hours = peak_between(from, to, last_weekday)
+  (base_lot, peak_lot) = [(1000, 1000), (1000, 1500), (1300, 1000)][rng.below(3)]
+  given.definitions.base_lot = Mw.units(base_lot)
+  given.definitions.peak_lot = Mw.units(peak_lot)
+  (year_base, q1_peak) = (250 * rng.below(3), 500 * rng.below(3))
+  given.existing = [
+    block("base 2028", Mw.units(year_base)),
+    block("peak 2028-Q1", Mw.units(q1_peak)),
+  ]
+
+  var quotes = List<Quote>()
+  for (shape, lot) in [("base", base_lot), ("peak", peak_lot)] {
+    if rng.chance(0.2) { continue }
+    for span in spans {
+      price = [-500, 7000, 8000, 8001][rng.below(4)]
+      quotes.push(Quote {
+        name: "{shape} {span.name}",
+        is_peak: shape == "peak",
+        first: span.first,
+        last: span.last,
+        lot,
+        price,
+      })
+    }
+  }
+
+  quotes = rng.sample(quotes, min(quotes.size, 5))
+  for quote in quotes {
+    given.prices[product(quote.name)] = EurPerMwh.units(quote.price)
+  }
+
+  months = given.months.map(month => {
+    var kinds = Map<HourKind, Int>()
+    for demand in month.demand {
+      is_peak = demand.hour.date.weekday() <= last_weekday and from <= demand.hour.start < to
+      existing = year_base + if is_peak and demand.hour.date.month <= 3 { q1_peak } else { 0 }
+      kinds.increment(HourKind { is_peak, demand: demand.power.units, existing })
+    }
+
+    kinds
+  })
+
+  (given, Market { quotes, months })
+}
+
+// Also checks that what the plan reports about itself is what the model finds.
+fn Market.outcome_of(self, plan: Plan) -> Outcome {
+  outcome = @outcome(@quotes.map(quote => {
+    plan.orders.filter(order => "{order.offer.product}" == quote.name).sum(order => order.lots)
+  }))
+
+  expect plan.orders.size == outcome.orders
+  expect plan.months.sum(month => Totals(month.hours).mismatch().units) == outcome.mismatch
+  expect plan.flagged_months().size == outcome.flagged
+  outcome
+}
+
+test "no list has less mismatch, or as little with fewer orders, or as few at a lower cost" {
+  set_time_limit(120s)
+  (given, market) = random_case(each(0..300))
+  ours = market.outcome_of(Plan(given))
+  expect market.every_outcome().map(other => (other.mismatch, other.orders, other.cost)).min()
+    == (ours.mismatch, ours.orders, ours.cost)
+}
