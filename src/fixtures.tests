@@ -47,3 +47,15 @@ pub fn portfolio_of(first: Str, last: Str, demand_in: fn(Hour) -> Power) -> Port
   definitions = Definitions { base_lot: 1, peak_lot: 1, peak_hours: weekday_peak() }
   Portfolio { months, definitions, existing: [], prices: Map() }
 }
+
+// Writes a forecast file with the same amount in every hour.
+pub fn forecast_text(first: Str, last: Str, mw: Str) -> Text {
+  var text = "date,hour,mw\n"
+  for month in month_of(first).through(month_of(last)) {
+    for hour in calendar.hours_of_month(month, german_changes()) {
+      text.add("{hour.date},{hour.start.zero_pad(2)}:00,{mw}\n")
+    }
+  }
+
+  text
+}

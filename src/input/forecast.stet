@@ -1,0 +1,90 @@
+// Reads the clock changes, and the forecast that has to agree with them.
+import csv
+import time { Date, TimeOfDay, YearMonth }
+import ../calendar { ClockChange, ClockChanges, Hour, HourOfDay }
+import ../portfolio { Demand }
+import ../units { Power }
+import ./sheet { Sheet }
+
+// A full hour on the clock. 24:00 is the end of the day.
+pub data ClockTime { hour: Int } where 0 <= hour <= 24
+
+pub ClockTime is Shown {
+  fn text(self) -> Text { "{@hour.zero_pad(2)}:00" }
+}
+
+pub ClockTime is FromText {
+  misfit = "must be a full hour, such as 08:00"
+
+  fn read(text: Str) -> ClockTime? {
+    hour = try (try text.strip_suffix(":00")).parse_digits(10)
+    if hour > 24 { return none }
+    ClockTime { hour: Int(hour) }
+  }
+}
+
+data ChangeRow { date: Date, from: ClockTime, to: ClockTime }
+ChangeRow is csv.Csv
+
+pub fn read_clock_changes(sheet: Sheet) -> ClockChanges {
+  var changes: ClockChanges = Map()
+  for (line, row) in sheet.rows<ChangeRow>() {
+    if changes.has(row.date) { fail sheet.problem_at(line, "{row.date} is listed twice") }
+    changes[row.date] = match row.to.hour - row.from.hour {
+      1 => :skips(row.from.hour)
+      -1 => :repeats(row.to.hour)
+      else => fail sheet.problem_at(line, "the clocks must move by one hour")
+    }
+  }
+
+  changes
+}
+
+data ForecastRow { date: Date, hour: ClockTime, mw: Power }
+ForecastRow is csv.Csv
+
+// The rows have to be the hours of whole months, with no gap, in the order in which they pass.
+pub fn read_forecast(sheet: Sheet, changes: ClockChanges) -> List<(YearMonth, List<Demand>)> {
+  claim if succeeds {
+    every read_month in result {
+      read_month.1.map(demand => demand.hour) == calendar.hours_of_month(read_month.0, changes)
+    }
+  }
+
+  rows = sheet.rows<ForecastRow>()
+  (_, first) = rows.first() else fail sheet.problem("there are no hours")
+  var months = List<(YearMonth, List<Demand>)>(), month = first.date.year_month(), at = 0
+  loop {
+    demand = read_hours(sheet, rows[at..], calendar.hours_of_month(month, changes))
+    at += demand.size
+    months.push((month, demand))
+    (line, _) = rows.get(at) else return months
+    month = month.plus_months(1) else fail sheet.problem_at(line, "no month comes after {month}")
+  }
+}
+
+fn read_hours(sheet: Sheet, rows: [(Int, ForecastRow)], hours: [Hour]) -> List<Demand> {
+  claim if succeeds { result.map(demand => demand.hour) == hours }
+
+  // Each amount stays with the hour that its row names.
+  claim if succeeds {
+    result.size <= rows.size and every at, demand in result {
+      row = rows[at].1
+      demand.hour.date == row.date and demand.hour.start == row.hour.hour and demand.power == row.mw
+    }
+  }
+
+  var demand = List<Demand>()
+  for at, hour in hours {
+    (line, row) =
+      rows.get(at) else fail sheet.problem("it ends before {hour}, and must cover whole months")
+    if row.date != hour.date or row.hour.hour != hour.start {
+      advice = "List every hour of whole months in order, as the clock changes have them."
+      fail sheet.problem_at(line, "expected {hour}, but found {row.date} {row.hour}. {advice}")
+    }
+
+    demand.push(Demand { hour, power: row.mw })
+  }
+
+  demand
+}
