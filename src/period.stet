@@ -15,7 +15,7 @@ pub Period is Shown {
 }
 
 pub Period is FromText {
-  misfit = "must be a period such as 2028, 2028-Q2 or 2028-05"
+  misfit = "must be written like 2028, 2028-Q2 or 2028-05"
 
   fn read(text: Str) -> Period? {
     (digits, part) = text.cut('-')

@@ -1,0 +1,68 @@
+import ../fixtures { block, month_of, product, weekday_peak }
+import ./sheet { BadInput }
+
+fn sheet_of(header: Str, rows: Str) -> Sheet { Sheet { name: "a.csv", text: "{header}\n{rows}" } }
+
+fn definitions(rows: Str) -> Definitions {
+  read_definitions(sheet_of("block,days,hours,lot_mw", rows))
+}
+
+fn prices(rows: Str) -> Map<Product, Price> {
+  read_prices(sheet_of("block,period,eur_per_mwh", rows))
+}
+
+fn limits_of(rows: Str) -> Map<Period, Limits> {
+  read_limits(sheet_of("period,min_percent,max_percent", rows))
+}
+
+fn refusal<T>(read_rows: fn(Str) -> T fails BadInput, rows: Str) -> Text {
+  _ = read_rows(rows) catch e { return e.message.trim_prefix("a.csv: ") }
+  "accepted"
+}
+
+const base_row = "base,Mon-Sun,00:00-24:00,5\n"
+
+test "the exchange's blocks are read" {
+  expect definitions("{base_row}peak,Mon-Fri,08:00-20:00,0.1")
+    == Definitions { base_lot: 5, peak_lot: 0.1, peak_hours: weekday_peak() }
+}
+
+test "peak may have several ranges" {
+  peak = definitions("{base_row}peak,Mon Sat-Sun,00:00-01:00 22:00-24:00,1").peak_hours
+  expect peak.weekdays == [true, false, false, false, false, true, true]
+  for hour in 0..24 { expect peak.hours[hour] == (hour is 0 | 22 | 23) }
+}
+
+test "unclear definitions are refused" {
+  expect refusal(definitions, "") == "base isn't defined"
+  expect refusal(definitions, base_row) == "peak isn't defined"
+  expect refusal(definitions, "{base_row}{base_row}") == "line 3: base is listed twice"
+  expect refusal(definitions, "base,{each("Mon-Sat,00:00-24:00", "Mon-Sun,00:00-23:00")},1")
+    == "line 2: base must cover every hour: Mon-Sun, 00:00-24:00"
+  expect refusal(definitions, "peak,{each("", "Fri-Mon", "Mo-Fr")},08:00-20:00,1")
+    == "line 2: days must run forward from Mon to Sun, as in Mon-Fri"
+  expect refusal(definitions, "peak,Mon,{each("", "20:00-08:00", "08:00", "08:30-20:00")},1")
+    == "line 2: hours must run forward by full hours, as in 08:00-20:00"
+  expect refusal(definitions, "peak,Mon,08:00-20:00,0") == "line 2: lot_mw must be 0.001 to 1000000"
+}
+
+test "a product has one price, which may be negative" {
+  expect prices("peak,2028-Q1,-3.5") == Map.of_pairs([(product("peak 2028-Q1"), -3.5)])
+  expect refusal(prices, "base,2028,80\nbase,2028,81") == "line 3: base 2028 is listed twice"
+  expect refusal(prices, "base,Cal-28,80")
+    == "line 2: period must be written like 2028, 2028-Q2 or 2028-05"
+}
+
+test "a product may have been bought several times" {
+  expect read_purchases(sheet_of("block,period,mw", "base,2028,2\nbase,2028,0.25"))
+    == [block("base 2028", 2), block("base 2028", 0.25)]
+}
+
+test "the narrowest period's limits apply" {
+  limits = limits_of("2028-Q1,80,120\n2028-02,95,100\n2028,50,150")
+  expect ["2028-01", "2028-02", "2028-04", "2029-02"].map(
+    month => limits_for(month_of(month), limits)?.min
+  ) == [80, 95, 50, none]
+  expect refusal(limits_of, "2028,101,100") == "line 2: min_percent is above max_percent"
+  expect refusal(limits_of, "2028,1,2\n2028,1,2") == "line 3: 2028 is listed twice"
+}
