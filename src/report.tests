@@ -1,0 +1,49 @@
+import ./fixtures { block, portfolio_of, product, weekday_peak }
+import ./units { Mw, Power }
+
+test "the summary has the orders, the months and the flags" {
+  var given =
+    portfolio_of("2028-02", "2028-03", hour => if weekday_peak().has(hour) { 14 } else { 9.75 })
+  given.existing = [block("base 2028", 6)]
+  given.prices[product("base 2028-03")] = 80
+  given.prices[product("peak 2028-03")] = 100.5
+  given.prices[product("base 2028-Q1")] = 70
+
+  // February has 252 peak hours and 444 others, and March has 276 and 467.
+  expect summary(Plan(given), given) == """
+    Proposed orders
+    Buy           Lots     MW  Hours        MWh  EUR/MWh         EUR
+    base 2028-03     4  4.000    743  2,972.000    80.00  237,760.00
+    peak 2028-03     4  4.000    276  1,104.000   100.50  110,952.00
+    Total                             4,076.000           348,712.00
+
+    Months, in MWh
+    Month      Forecast   Existing   Proposed   Shortage  Surplus    Cover   Limits  Flag
+    2028-02   7,857.000  4,176.000      0.000  3,681.000    0.000   53.15%  90-110%  UNDER
+    2028-03   8,417.250  4,458.000  4,076.000      0.000  116.750  101.39%  90-110%
+    Total    16,274.250  8,634.000  4,076.000  3,681.000  116.750
+
+    Mismatch: 7,640.250 MWh now, 3,797.750 MWh with these orders.
+    Not considered, since they deliver outside the forecast: base 2028-Q1.
+
+    """
+}
+
+fn cover_and_flag(demand: Power, bought: Mw) -> Text {
+  var given = portfolio_of("2028-02", "2028-02", _ => demand)
+  given.existing = [block("base 2028", bought)]
+  cells = month_row(Plan(given).months[0])
+  "{cells[6]} {cells[8]}"
+}
+
+test "the smallest breach shows in the percentage" {
+  expect cover_and_flag(1000, 899.999) == "89.99% UNDER"
+  expect cover_and_flag(1000, 900) == "90.00% "
+  expect cover_and_flag(1000, 1100) == "110.00% "
+  expect cover_and_flag(1000, 1100.001) == "110.01% OVER"
+}
+
+test "a month with no demand has no percentage, but can be flagged" {
+  expect cover_and_flag(0, 0) == "n/a "
+  expect cover_and_flag(0, 1) == "n/a OVER"
+}
