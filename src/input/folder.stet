@@ -1,0 +1,34 @@
+// Reads the folder of files that the back office supplies.
+import io
+import ../portfolio { MonthForecast, Portfolio }
+import ./forecast
+import ./market
+import ./sheet { BadInput, Sheet }
+
+fn open(folder: Path, name: Str) -> Sheet {
+  bytes = io.read("{folder}/{name}") catch e { fail BadInput { message: "{e.unquoted()}" } }
+
+  // Every cell that's used is ASCII, so a Windows umlaut in another column needn't stop the run.
+  Sheet { name, text: bytes.utf8_lossy() }
+}
+
+pub fn read_portfolio(folder: Path) -> Portfolio {
+  changes = forecast.read_clock_changes(open(folder, "clock-changes.csv"))
+  limits_sheet = open(folder, "limits.csv")
+  all_limits = market.read_limits(limits_sheet)
+
+  var months = List<MonthForecast>()
+  for (month, demand) in forecast.read_forecast(open(folder, "forecast.csv"), changes) {
+    // A month with no limits could never be flagged.
+    limits = market.limits_for(month, all_limits)
+      else fail limits_sheet.problem("there are no limits for {month}")
+    months.push(MonthForecast { month, demand, limits })
+  }
+
+  Portfolio {
+    months,
+    definitions: market.read_definitions(open(folder, "blocks.csv")),
+    existing: market.read_purchases(open(folder, "purchases.csv")),
+    prices: market.read_prices(open(folder, "prices.csv")),
+  }
+}
