@@ -12,7 +12,10 @@ const exit_output_lost: u8 = 3
 // Proposes whole lots of base and peak blocks that follow an hourly forecast. FOLDER holds
 // forecast.csv, purchases.csv, blocks.csv, prices.csv, clock-changes.csv and limits.csv. It exits
 // with 1 if a month is outside its coverage limits.
-data Options { folder: cli.File }
+data Options {
+  folder: cli.File,
+  hourly: Bool,  // print each hour's balance as CSV, in place of the summary
+}
 
 Options is cli.Cli { folder as "FOLDER" }
 
@@ -42,5 +45,6 @@ fn main() -> u8 {
   }
 
   plan = Plan(portfolio)
-  print_and_flag(report.summary(plan, portfolio), plan)
+  output = if options.hourly { report.hourly_csv(plan) } else { report.summary(plan, portfolio) }
+  print_and_flag(output, plan)
 }

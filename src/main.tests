@@ -52,6 +52,17 @@ test "a breach shows in the table, on standard error and in the exit code" with 
   })
 }
 
+test "--hourly prints all 25 hours of the long day, and still flags the month" with scenarios {
+  with_october(() => {
+    set_limits("2028,100,110")
+    stdout = forecast_text("2028-10", "2028-10", "10.250,6.000,4.000,0.250")
+      .replace(",mw", ",forecast_mw,existing_mw,proposed_mw,remainder_mw")
+    expect stdout.count("2028-10-29") == 25
+    expect run_command("in --hourly")
+      == CommandResult { exit_code: 1, stdout, stderr: under_warning }
+  })
+}
+
 test "bad input gives no plan" with scenarios {
   with_october(() => {
     expect run_command("x") == CommandResult {

@@ -1,6 +1,8 @@
 // Writes a plan out for the trader.
+import csv
 import unicode { Align }
 import ./balance { MonthBalance, Totals }
+import ./calendar
 import ./coverage { Percent, Status }
 import ./orders { Order }
 import ./plan { Plan }
@@ -109,4 +111,23 @@ fn limits_text(month: MonthBalance) -> Text {
 pub fn warning(month: MonthBalance) -> Text {
   figures = "{coverage_text(month)}, against {limits_text(month)}"
   "{month.month} is {month.status().name} its coverage limits: {figures}"
+}
+
+pub fn hourly_csv(plan: Plan) -> Text {
+  var out = csv.Writer.for_programs(',', line_ending: :lf)
+  out.write_row(["date", "hour", "forecast_mw", "existing_mw", "proposed_mw", "remainder_mw"])
+  for month in plan.months {
+    for row in month.hours {
+      out.write_row([
+        "{row.hour.date}",
+        calendar.clock_text(row.hour.start),
+        "{row.forecast}",
+        "{row.existing}",
+        "{row.proposed}",
+        "{row.remainder}",
+      ])
+    }
+  }
+
+  out.take_text()
 }
