@@ -24,6 +24,11 @@ pub fn Limits.status(self, bought: Mwh, forecast: Mwh) -> Status {
   :within
 }
 
+pub fn Limits.least_allowed(self, forecast: Mwh) -> Mwh {
+  forecast.mul_div(@min.units, Percent(100).units, :up)
+    else panic("the ranges of Power and Limit keep a month's energy in range")
+}
+
 fn scaled(energy: Mwh, share: Percent) -> i128 { i128(energy.units) * share.units }
 
 test "the limits themselves are within, and a kilowatt-hour beyond them isn't" {
@@ -37,4 +42,11 @@ test "the limits themselves are within, and a kilowatt-hour beyond them isn't" {
 test "a month with no demand is within its limits until something is bought" {
   expect Limits { min: 95, max: 105 }.status(0, 0) == :within
   expect Limits { min: 95, max: 105 }.status(0.001, 0) == :over
+}
+
+test "the least that's allowed is just not under" (min: Limit, kwh: u32) {
+  limits = Limits { min, max: 1000 }
+  forecast = Mwh.units(kwh)
+  expect limits.status(limits.least_allowed(forecast), forecast) != :under
+  expect limits.status(limits.least_allowed(forecast) - 0.001, forecast) == :under
 }

@@ -4,6 +4,7 @@ import system
 import ./input/folder
 import ./plan { Plan }
 import ./report
+import ./search { Goals }
 
 const exit_flagged: u8 = 1
 const exit_bad_input: u8 = 2
@@ -14,7 +15,8 @@ const exit_output_lost: u8 = 3
 // with 1 if a month is outside its coverage limits.
 data Options {
   folder: cli.File,
-  hourly: Bool,  // print each hour's balance as CSV, in place of the summary
+  keep_limits: Bool,  // accept more mismatch to keep months within their coverage limits
+  hourly: Bool,       // print each hour's balance as CSV, in place of the summary
 }
 
 Options is cli.Cli { folder as "FOLDER" }
@@ -44,7 +46,8 @@ fn main() -> u8 {
     return complain(exit_bad_input, e.message)
   }
 
-  plan = Plan(portfolio)
+  goals = Goals { keep_limits: options.keep_limits }
+  plan = Plan(portfolio, goals)
   output = if options.hourly { report.hourly_csv(plan) } else { report.summary(plan, portfolio) }
   print_and_flag(output, plan)
 }

@@ -63,6 +63,16 @@ test "--hourly prints all 25 hours of the long day, and still flags the month" w
   })
 }
 
+test "--keep-limits mends a breach if whole lots can, and else still flags it" with scenarios {
+  with_october(() => {
+    set_limits("2028,100,110")
+    expect run_command("in --keep-limits").exit_code == 0
+    set_limits("2028,100,100")
+    run = run_command("in --keep-limits")
+    expect run.exit_code == 1 and run.stdout.contains("97.56%  100-100%  UNDER\n")
+  })
+}
+
 test "bad input gives no plan" with scenarios {
   with_october(() => {
     expect run_command("x") == CommandResult {

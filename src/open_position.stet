@@ -1,6 +1,7 @@
 // What a month still needs after its existing purchases, arranged so that the search can work out
 // the mismatch of any amount of base and peak without visiting each hour.
 import ./blocks { Shape }
+import ./coverage { Limits }
 import ./portfolio { MonthForecast, Portfolio }
 import ./units { Mw, Mwh, for_one_hour }
 
@@ -33,7 +34,7 @@ fn covers_most(needs: [Mw]) -> Mw {
   if needs.is_empty() { 0 } else { max(needs.sorted()[needs.size / 2], 0) }
 }
 
-pub type OpenPosition { peak: Curve, off_peak: Curve }
+pub type OpenPosition { peak: Curve, off_peak: Curve, forecast: Mwh, existing: Mwh, limits: Limits }
 
 pub fn OpenPosition.new(month: MonthForecast, portfolio: Portfolio) -> OpenPosition {
   peak_hours = portfolio.definitions.peak_hours
@@ -43,29 +44,52 @@ pub fn OpenPosition.new(month: MonthForecast, portfolio: Portfolio) -> OpenPosit
     if peak_hours.has(demand.hour) { peak.push(need) } else { off_peak.push(need) }
   }
 
-  OpenPosition { peak: Curve(peak), off_peak: Curve(off_peak) }
-}
-
-// More than this much of one shape never helps the month, however much of the other it gets.
-pub fn OpenPosition.most_useful(self, shape: Shape) -> Mw {
-  match shape {
-    :base => covers_most(@peak.needs + @off_peak.needs)
-    :peak => covers_most(@peak.needs)
+  forecast = month.demand.sum(demand => for_one_hour(demand.power))
+  existing = forecast - for_one_hour(peak.sum() + off_peak.sum())
+  OpenPosition {
+    peak: Curve(peak),
+    off_peak: Curve(off_peak),
+    forecast,
+    existing,
+    limits: month.limits,
   }
 }
 
-// How well some new purchases suit a month.
-pub data Fit { mismatch: Mwh }
+fn OpenPosition.needs_during(self, shape: Shape) -> List<Mw> {
+  match shape {
+    :base => @peak.needs + @off_peak.needs
+    :peak => @peak.needs
+  }
+}
+
+// More than this much of one shape only adds mismatch, however much of the other the month gets.
+pub fn OpenPosition.most_useful(self, shape: Shape) -> Mw { covers_most(@needs_during(shape)) }
+
+// This much of one shape lifts the month to its lower limit by itself.
+pub fn OpenPosition.enough_for_limit(self, shape: Shape) -> Mw {
+  hours = @needs_during(shape).size
+  missing = @limits.least_allowed(@forecast) - @existing
+  if hours == 0 or missing <= 0 { 0 } else { Mw.units(missing.units.ceil_div(hours)) }
+}
+
+// How well some new purchases suit a month. `bought` includes the existing ones.
+pub data Fit { mismatch: Mwh, bought: Mwh }
+
+pub fn OpenPosition.is_breached_by(self, fit: Fit) -> Bool {
+  @limits.status(fit.bought, @forecast) is not :within
+}
 
 // A run of amounts to try: always `base`, with `first_peak` and then one more `peak_lot` each time.
 pub data Run { base: Mw, first_peak: Mw, peak_lot: Mw, size: Size }
 
 pub fn OpenPosition.each_fit(self, run: Run, visit: fn(Int, Fit)) {
   off_peak = @off_peak.mismatch(run.base, @off_peak.hours_covered(run.base))
+  with_base = @existing + for_one_hour(run.base) * (@peak.needs.size + @off_peak.needs.size)
   var covered: Size = 0
   for at in 0..run.size {
     peak = run.first_peak + run.peak_lot * at
     covered = @peak.hours_covered(run.base + peak, known: covered)
-    visit(at, Fit { mismatch: off_peak + @peak.mismatch(run.base + peak, covered) })
+    mismatch = off_peak + @peak.mismatch(run.base + peak, covered)
+    visit(at, Fit { mismatch, bought: with_base + for_one_hour(peak) * @peak.needs.size })
   }
 }

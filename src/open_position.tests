@@ -27,6 +27,8 @@ test "a fit agrees with the hourly balance" (pattern: [Small; 5], bought: Small,
 
   peaks: List<Mw> = [0.5, 3, 5.5, 8, 10.5, 13]
   expect fits.map(fit => fit.mismatch) == peaks.map(peak => mismatch_by_hour(given, base, peak))
+  expect fits.map(fit => fit.bought)
+    == peaks.map(peak => Totals(balanced(given, base, peak).hours).bought())
 }
 
 test "more than is useful adds mismatch" (pattern: [Small; 5], bought: Small, other: Small) {

@@ -2,17 +2,17 @@
 import ./balance { MonthBalance }
 import ./orders { Order }
 import ./portfolio { Portfolio }
-import ./search
+import ./search { Goals }
 
 pub data Plan { orders: List<Order>, months: List<MonthBalance> }
 
-pub fn Plan.new(portfolio: Portfolio) -> Plan {
+pub fn Plan.new(portfolio: Portfolio, goals: Goals = Goals {}) -> Plan {
   claim every order in result.orders { orders.is_on_offer(order.offer, portfolio) }
 
   // The balance is that of the very orders that are listed.
   claim result.months == balance.of_months(portfolio, result.orders.map(order => order.block()))
 
-  proposed = search.best_orders(portfolio)
+  proposed = search.best_orders(portfolio, goals)
   if proposed.any(order => orders.offer_for(order.offer.product, portfolio) != order.offer) {
     panic("the search proposed something that isn't on offer")
   }

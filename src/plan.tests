@@ -17,9 +17,6 @@ const spans = [
   Span { name: "2028-10", first: 10, last: 10 },
 ]
 
-// No demand is above three lots, so this tries one more than could ever be needed.
-const most_lots = 4
-
 data Quote { name: Text, is_peak: Bool, first: Int, last: Int, lot: Int, price: Int }
 
 // Hours that are alike are counted together, to keep the model quick.
@@ -52,16 +49,21 @@ fn Market.outcome(self, lots: [Int]) -> Outcome {
   outcome
 }
 
-fn Market.every_outcome(self) -> List<Outcome> {
-  choices = most_lots + 1
-  List.filled_by(choices.pow(@quotes.size), number => {
-    @outcome(List.filled_by(@quotes.size, digit => number / choices.pow(digit) % choices))
-  })
+// No demand is above three lots, so four is more than could be needed. But peak may have only a
+// quarter of the hours, and so take four times as many to reach a lower limit.
+fn Market.every_outcome(self, goals: Goals) -> List<Outcome> {
+  var lists: List<List<Int>> = [[]]
+  for quote in @quotes {
+    most_lots = if quote.is_peak and goals.keep_limits { 12 } else { 4 }
+    lists = lists.flat_map(list => List.filled_by(most_lots + 1, lots => list + [lots]))
+  }
+
+  lists.map(list => @outcome(list))
 }
 
 // Makes up one case, both as the program sees it and as the model does. It draws from few values,
 // so that there are often ties.
-fn random_case(seed: Int) -> (Portfolio, Market) {
+fn random_case(seed: Int, quote_count: Size) -> (Portfolio, Market) {
   var rng = random.new(seed)
   patterns = List.filled_by(3, _ => List.filled_by(4, _ => 500 * rng.below(7)))
   by_month = List.filled_by(12, _ => patterns[rng.below(3)])
@@ -98,7 +100,7 @@ fn random_case(seed: Int) -> (Portfolio, Market) {
     }
   }
 
-  quotes = rng.sample(quotes, min(quotes.size, 5))
+  quotes = rng.sample(quotes, min(quotes.size, quote_count))
   for quote in quotes {
     given.prices[product(quote.name)] = EurPerMwh.units(quote.price)
   }
@@ -129,10 +131,22 @@ fn Market.outcome_of(self, plan: Plan) -> Outcome {
   outcome
 }
 
+fn Outcome.rank(self, goals: Goals) -> (Int, Int, Int, Int) {
+  (if goals.keep_limits { @flagged } else { 0 }, @mismatch, @orders, @cost)
+}
+
+fn expect_best(seed: Int, goals: Goals) {
+  (given, market) = random_case(seed, if goals.keep_limits { 4 } else { 5 })
+  ours = market.outcome_of(Plan(given, goals))
+  expect market.every_outcome(goals).map(other => other.rank(goals)).min() == ours.rank(goals)
+}
+
 test "no list has less mismatch, or as little with fewer orders, or as few at a lower cost" {
   set_time_limit(120s)
-  (given, market) = random_case(each(0..300))
-  ours = market.outcome_of(Plan(given))
-  expect market.every_outcome().map(other => (other.mismatch, other.orders, other.cost)).min()
-    == (ours.mismatch, ours.orders, ours.cost)
+  expect_best(each(0..300), Goals {})
+}
+
+test "to keep the limits, no list has fewer flagged months, or as few and is better otherwise" {
+  set_time_limit(120s)
+  expect_best(each(0..300), Goals { keep_limits: true })
 }

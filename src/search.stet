@@ -13,12 +13,18 @@ import ./period { Period }
 import ./portfolio { Portfolio }
 import ./units { Mwh }
 
+// What the trader wants apart from the least mismatch.
+pub data Goals {
+  keep_limits: Bool = false,  // First have as few months outside their limits as possible.
+}
+
 // Lower is better, and each field only breaks the ties of those before it.
-data Score { mismatch: Mwh = 0, orders: Int = 0, cost: i128 = 0 }
+data Score { breaches: Int = 0, mismatch: Mwh = 0, orders: Int = 0, cost: i128 = 0 }
 Score is Ordered
 
 fn Score.plus(self, other: Score) -> Score {
   Score {
+    breaches: @breaches + other.breaches,
     mismatch: @mismatch + other.mismatch,
     orders: @orders + other.orders,
     cost: @cost + other.cost,
@@ -55,7 +61,7 @@ fn Lots.max(self, other: Lots) -> Lots {
   Lots { base: max(@base, other.base), peak: max(@peak, other.peak) }
 }
 
-type Content = month(OpenPosition) | parts(List<Node>)
+type Content = month(position: OpenPosition, keep_limits: Bool) | parts(List<Node>)
 
 type Node {
   content: Content,
@@ -66,21 +72,21 @@ type Node {
   with_more_base: List<Score?> = [],
 }
 
-fn Node.new(period: Period, portfolio: Portfolio) -> Node {
+fn Node.new(period: Period, portfolio: Portfolio, goals: Goals) -> Node {
   base = choice_of(Product { shape: :base, period }, portfolio)
   peak = choice_of(Product { shape: :peak, period }, portfolio)
   if portfolio.months.first_where(forecast => period == :month(forecast.month)) is some(forecast) {
     position = OpenPosition(forecast, portfolio)
     most_useful = Lots {
-      base: useful_lots(position, :base, portfolio),
-      peak: useful_lots(position, :peak, portfolio),
+      base: useful_lots(position, :base, portfolio, goals),
+      peak: useful_lots(position, :peak, portfolio, goals),
     }
 
-    return Node { content: :month(position), base, peak, most_useful }
+    return Node { content: :month(position, goals.keep_limits), base, peak, most_useful }
   }
 
   // A month with no forecast gets here too. It has no parts, and so adds nothing to a score.
-  parts = period.parts().map(part => Node(part, portfolio))
+  parts = period.parts().map(part => Node(part, portfolio, goals))
   var most_useful = Lots {}
   for part in parts { most_useful = most_useful.max(part.most_useful) }
   Node { content: :parts(parts), base, peak, most_useful }
@@ -91,8 +97,10 @@ fn choice_of(product: Product, portfolio: Portfolio) -> Choice? {
   Choice { offer, per_order: Score { orders: 1 }, lot_cost: offer.exact_lot_cost() }
 }
 
-fn useful_lots(position: OpenPosition, shape: Shape, portfolio: Portfolio) -> Int {
-  position.most_useful(shape).units.ceil_div(portfolio.definitions.lot(shape).units)
+fn useful_lots(position: OpenPosition, shape: Shape, portfolio: Portfolio, goals: Goals) -> Int {
+  var power = position.most_useful(shape)
+  if goals.keep_limits { power = max(power, position.enough_for_limit(shape)) }
+  power.units.ceil_div(portfolio.definitions.lot(shape).units)
 }
 
 fn Node.start_table(edit self, row_size: Size) {
@@ -106,8 +114,10 @@ fn Node.start_table(edit self, row_size: Size) {
 // Fills the next row, supposing that this period's own products aren't ordered.
 fn Node.score_content(edit self, run: Run) {
   match edit @content {
-    :month(position) =>
-      position.each_fit(run, (at, fit) => { @row[at] = Score { mismatch: fit.mismatch } })
+    :month(position, keep_limits) => position.each_fit(run, (at, fit) => {
+      breaches = if keep_limits and position.is_breached_by(fit) { 1 } else { 0 }
+      @row[at] = Score { breaches, mismatch: fit.mismatch }
+    })
     :parts(parts) => {
       for edit score in @row { score = Score {} }
       for edit part in parts {
@@ -176,10 +186,10 @@ fn Node.add_orders(edit self, held: Lots, definitions: blocks.Definitions, edit 
 }
 
 // Each period's orders come before those of its parts.
-pub fn best_orders(portfolio: Portfolio) -> List<Order> {
+pub fn best_orders(portfolio: Portfolio, goals: Goals) -> List<Order> {
   var list = List<Order>()
   for year in Set.of(portfolio.months.map(forecast => forecast.month.year)) {
-    var node = Node(:year(year), portfolio)
+    var node = Node(:year(year), portfolio, goals)
     node.add_orders(Lots {}, portfolio.definitions, edit list)
   }
 

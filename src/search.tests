@@ -10,8 +10,8 @@ fn with_all_prices(take given: Portfolio) -> Portfolio {
   given
 }
 
-fn planned(given: Portfolio) -> List<Text> {
-  best_orders(given).map(order => "{order.lots} {order.offer.product}")
+fn planned(given: Portfolio, goals: Goals = Goals {}) -> List<Text> {
+  best_orders(given, goals).map(order => "{order.lots} {order.offer.product}")
 }
 
 test "steady demand takes two yearly orders, even if the quarters are cheaper" {
@@ -61,4 +61,11 @@ test "a forecast may run into another year" {
   var given = portfolio_of("2027-12", "2028-03", _ => 5)
   given.prices[product("base 2027-12")] = 80
   expect planned(with_all_prices(given)) == ["5 base 2027-12", "5 base 2028-Q1"]
+}
+
+test "keeping the limits may take more than the best fit would" {
+  var given = portfolio_of("2028-02", "2028-02", hour => if hour.start == 12 { 171 } else { 3 })
+  given.prices[product("base 2028-02")] = 80
+  expect planned(given) == ["3 base 2028-02"]
+  expect planned(given, Goals { keep_limits: true }) == ["9 base 2028-02"]  // 90% of a mean of 10
 }

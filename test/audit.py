@@ -77,3 +77,4 @@ def audit(usual_mw, *options):
 
 assert audit("50") == ["2028-01", "2028-04"]
 assert audit("2000") == ["2028-01", "2028-04"]
+assert audit("50", "--keep-limits") == []
