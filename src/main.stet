@@ -4,7 +4,7 @@ import system
 import ./input/folder
 import ./plan { Plan }
 import ./report
-import ./search { Goals }
+import ./search { Gain, Goals }
 
 const exit_flagged: u8 = 1
 const exit_bad_input: u8 = 2
@@ -15,11 +15,12 @@ const exit_output_lost: u8 = 3
 // with 1 if a month is outside its coverage limits.
 data Options {
   folder: cli.File,
-  keep_limits: Bool,  // accept more mismatch to keep months within their coverage limits
-  hourly: Bool,       // print each hour's balance as CSV, in place of the summary
+  keep_limits: Bool,   // accept more mismatch to keep months within their coverage limits
+  min_gain: Gain = 0,  // only add an order if it removes more than this much mismatch
+  hourly: Bool,        // print each hour's balance as CSV, in place of the summary
 }
 
-Options is cli.Cli { folder as "FOLDER" }
+Options is cli.Cli { folder as "FOLDER", min_gain as "--min-gain MWH" }
 
 fn complain(exit_code: u8, message: Str) -> u8 {
   io.report(exit_code, "powerplan: {system.unquoted_line(message)}")
@@ -46,7 +47,7 @@ fn main() -> u8 {
     return complain(exit_bad_input, e.message)
   }
 
-  goals = Goals { keep_limits: options.keep_limits }
+  goals = Goals { keep_limits: options.keep_limits, min_gain: options.min_gain }
   plan = Plan(portfolio, goals)
   output = if options.hourly { report.hourly_csv(plan) } else { report.summary(plan, portfolio) }
   print_and_flag(output, plan)

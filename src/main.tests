@@ -73,6 +73,14 @@ test "--keep-limits mends a breach if whole lots can, and else still flags it" w
   })
 }
 
+test "--min-gain drops an order that gains no more than it asks" with scenarios {
+  with_october(() => {
+    expect run_command("in --min-gain 2979.999") == run_command("in")
+    expect run_command("in --min-gain 2980").stdout.starts_with("Proposed orders\nNone.\n")
+    expect run_command("in --min-gain=-1").exit_code == 2
+  })
+}
+
 test "bad input gives no plan" with scenarios {
   with_october(() => {
     expect run_command("x") == CommandResult {

@@ -132,7 +132,8 @@ fn Market.outcome_of(self, plan: Plan) -> Outcome {
 }
 
 fn Outcome.rank(self, goals: Goals) -> (Int, Int, Int, Int) {
-  (if goals.keep_limits { @flagged } else { 0 }, @mismatch, @orders, @cost)
+  flagged = if goals.keep_limits { @flagged } else { 0 }
+  (flagged, @mismatch + goals.min_gain.units * @orders, @orders, @cost)
 }
 
 fn expect_best(seed: Int, goals: Goals) {
@@ -149,4 +150,9 @@ test "no list has less mismatch, or as little with fewer orders, or as few at a 
 test "to keep the limits, no list has fewer flagged months, or as few and is better otherwise" {
   set_time_limit(120s)
   expect_best(each(0..300), Goals { keep_limits: true })
+}
+
+test "with a minimum gain, no list has less mismatch once each order is charged that much" {
+  set_time_limit(120s)
+  expect_best(each(0..150), Goals { keep_limits: each(false, true), min_gain: 372 })
 }

@@ -13,9 +13,12 @@ import ./period { Period }
 import ./portfolio { Portfolio }
 import ./units { Mwh }
 
+pub type Gain = Mwh where 0 <= it <= 1_000_000_000
+
 // What the trader wants apart from the least mismatch.
 pub data Goals {
   keep_limits: Bool = false,  // First have as few months outside their limits as possible.
+  min_gain: Gain = 0,         // Each order counts as this much mismatch, and so has to remove more.
 }
 
 // Lower is better, and each field only breaks the ties of those before it.
@@ -73,8 +76,8 @@ type Node {
 }
 
 fn Node.new(period: Period, portfolio: Portfolio, goals: Goals) -> Node {
-  base = choice_of(Product { shape: :base, period }, portfolio)
-  peak = choice_of(Product { shape: :peak, period }, portfolio)
+  base = choice_of(Product { shape: :base, period }, portfolio, goals)
+  peak = choice_of(Product { shape: :peak, period }, portfolio, goals)
   if portfolio.months.first_where(forecast => period == :month(forecast.month)) is some(forecast) {
     position = OpenPosition(forecast, portfolio)
     most_useful = Lots {
@@ -92,9 +95,10 @@ fn Node.new(period: Period, portfolio: Portfolio, goals: Goals) -> Node {
   Node { content: :parts(parts), base, peak, most_useful }
 }
 
-fn choice_of(product: Product, portfolio: Portfolio) -> Choice? {
+fn choice_of(product: Product, portfolio: Portfolio, goals: Goals) -> Choice? {
   offer = try orders.offer_for(product, portfolio)
-  Choice { offer, per_order: Score { orders: 1 }, lot_cost: offer.exact_lot_cost() }
+  per_order = Score { mismatch: goals.min_gain, orders: 1 }
+  Choice { offer, per_order, lot_cost: offer.exact_lot_cost() }
 }
 
 fn useful_lots(position: OpenPosition, shape: Shape, portfolio: Portfolio, goals: Goals) -> Int {
