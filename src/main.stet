@@ -48,6 +48,10 @@ fn main() -> u8 {
   }
 
   goals = Goals { keep_limits: options.keep_limits, min_gain: options.min_gain }
+  if search.may_take_minutes(portfolio, goals) {
+    Log.line("powerplan: so many lots will take minutes or more. Is the forecast in MW, not kW?")
+  }
+
   plan = Plan(portfolio, goals)
   output = if options.hourly { report.hourly_csv(plan) } else { report.summary(plan, portfolio) }
   print_and_flag(output, plan)

@@ -1,4 +1,5 @@
 import ./fixtures { block, portfolio_of, product, weekday_peak }
+import ./search { Goals }
 import ./units { Mw, Power }
 
 test "the summary has the orders, the months and the flags" {
@@ -46,4 +47,13 @@ test "the smallest breach shows in the percentage" {
 test "a month with no demand has no percentage, but can be flagged" {
   expect cover_and_flag(0, 0) == "n/a "
   expect cover_and_flag(0, 1) == "n/a OVER"
+}
+
+test "the largest amounts that can be read don't overflow" {
+  var given = portfolio_of("2028-01", "2028-12", _ => 1_000_000)
+  given.definitions.base_lot = 1_000_000
+  given.prices[product("base 2028")] = 100_000
+  for edit month in given.months { month.limits = coverage.Limits { min: 1000, max: 1000 } }
+  expect summary(Plan(given, Goals { keep_limits: true }), given)
+    .contains(" 8,784,000,000,000,000.00\n")
 }

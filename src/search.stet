@@ -102,6 +102,8 @@ fn choice_of(product: Product, portfolio: Portfolio, goals: Goals) -> Choice? {
 }
 
 fn useful_lots(position: OpenPosition, shape: Shape, portfolio: Portfolio, goals: Goals) -> Int {
+  if not portfolio.prices.any((product, _) => product.shape == shape) { return 0 }
+
   var power = position.most_useful(shape)
   if goals.keep_limits { power = max(power, position.enough_for_limit(shape)) }
   power.units.ceil_div(portfolio.definitions.lot(shape).units)
@@ -189,13 +191,21 @@ fn Node.add_orders(edit self, held: Lots, definitions: blocks.Definitions, edit 
   }
 }
 
+fn years_of(portfolio: Portfolio, goals: Goals) -> List<Node> {
+  years = Set.of(portfolio.months.map(forecast => forecast.month.year))
+  years.map(year => Node(:year(year), portfolio, goals))
+}
+
 // Each period's orders come before those of its parts.
 pub fn best_orders(portfolio: Portfolio, goals: Goals) -> List<Order> {
-  var list = List<Order>()
-  for year in Set.of(portfolio.months.map(forecast => forecast.month.year)) {
-    var node = Node(:year(year), portfolio, goals)
-    node.add_orders(Lots {}, portfolio.definitions, edit list)
-  }
-
+  var list = List<Order>(), years = years_of(portfolio, goals)
+  for edit year in years { year.add_orders(Lots {}, portfolio.definitions, edit list) }
   list
+}
+
+const holdings_per_minute = 300_000_000  // Roughly, as measured on one core.
+
+pub fn may_take_minutes(portfolio: Portfolio, goals: Goals) -> Bool {
+  sizes = years_of(portfolio, goals).map(year => year.most_useful)
+  sizes.sum(most => i128(most.base + 1) * (most.peak + 1)) > holdings_per_minute
 }

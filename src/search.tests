@@ -69,3 +69,11 @@ test "keeping the limits may take more than the best fit would" {
   expect planned(given) == ["3 base 2028-02"]
   expect planned(given, Goals { keep_limits: true }) == ["9 base 2028-02"]  // 90% of a mean of 10
 }
+
+test "a long search is foreseen, and one shape alone is quick" {
+  var given = portfolio_of("2028-02", "2028-02", _ => 50_000)
+  expect may_take_minutes(with_all_prices(given), Goals {})
+  given.prices[product("base 2028-02")] = 80
+  expect not may_take_minutes(given, Goals {})
+  expect planned(given) == ["50000 base 2028-02"]
+}
