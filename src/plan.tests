@@ -7,7 +7,7 @@ import ./units { EurPerMwh, Mw }
 
 data Span { name: Str, first: Int, last: Int }
 
-const spans = [
+const all_spans = [
   Span { name: "2028", first: 1, last: 12 },
   Span { name: "2028-Q1", first: 1, last: 3 },
   Span { name: "2028-Q4", first: 10, last: 12 },
@@ -63,7 +63,7 @@ fn Market.every_outcome(self, goals: Goals) -> List<Outcome> {
 
 // Makes up one case, both as the program sees it and as the model does. It draws from few values,
 // so that there are often ties.
-fn random_case(seed: Int, quote_count: Size) -> (Portfolio, Market) {
+fn random_case(seed: Int, spans: [Span], quote_count: Size) -> (Portfolio, Market) {
   var rng = random.new(seed)
   patterns = List.filled_by(3, _ => List.filled_by(4, _ => 500 * rng.below(7)))
   by_month = List.filled_by(12, _ => patterns[rng.below(3)])
@@ -136,8 +136,8 @@ fn Outcome.rank(self, goals: Goals) -> (Int, Int, Int, Int) {
   (flagged, @mismatch + goals.min_gain.units * @orders, @orders, @cost)
 }
 
-fn expect_best(seed: Int, goals: Goals) {
-  (given, market) = random_case(seed, if goals.keep_limits { 4 } else { 5 })
+fn expect_best(seed: Int, goals: Goals, spans: [Span] = all_spans) {
+  (given, market) = random_case(seed, spans, if goals.keep_limits { 4 } else { 5 })
   ours = market.outcome_of(Plan(given, goals))
   expect market.every_outcome(goals).map(other => other.rank(goals)).min() == ours.rank(goals)
 }
@@ -155,4 +155,10 @@ test "to keep the limits, no list has fewer flagged months, or as few and is bet
 test "with a minimum gain, no list has less mismatch once each order is charged that much" {
   set_time_limit(120s)
   expect_best(each(0..150), Goals { keep_limits: each(false, true), min_gain: 372 })
+}
+
+// Price mostly decides when a quarter and all three of its months are on offer.
+test "a quarter is weighed against its own months" {
+  set_time_limit(120s)
+  expect_best(each(0..300), Goals {}, all_spans.filter(span => span.last <= 3))
 }
