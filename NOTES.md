@@ -23,3 +23,12 @@
 ## Other rules
 - Mismatch is each hour's shortage or surplus, added up in MWh. The two weigh the same, and don't
   cancel each other.
+- An existing purchase needn't be whole lots. It counts in the months that have a forecast, and one
+  that's wholly outside them is ignored.
+- Limits are compared with exact energy. A flagged month's percentage is rounded away from the limit
+  that it breaks, and any other to the nearest.
+- A month with no demand shows its cover as n/a, and is flagged if anything is bought for it.
+- Each order's cost is rounded to the cent, and the total adds up the rounded costs.
+- A second row for the same block definition, price, limit or clock change is refused.
+- The clock changes are taken as given. If both they and the forecast leave one out, that day has 24
+  hours.
