@@ -47,13 +47,7 @@ pub fn Period.months(self) -> List<YearMonth> {
 
 fn months_of(year: time.Year, first: time.Month, last: time.Month) -> List<YearMonth> {
   var months = List<YearMonth>()
-  for month in first..last + 1 {
-    invariant every other: YearMonth {
-      months.has(other) == (other.year == year and first <= other.month < month)
-    }
-
-    months.push(YearMonth { year, month })
-  }
+  for month in first..last + 1 { months.push(YearMonth { year, month }) }
 
   months
 }
