@@ -66,6 +66,6 @@ months that have a forecast.
 
 Only tested:
 - That the plan is the best one. The search is exact by design, and is compared with trying every
-  order list in 1,200 small cases.
+  order list in about 1,300 small cases.
 - Reading the files, finding each month's limits, the order of the hours, costs, and the printed
   text. test/audit.py works out a year's hours, totals and flags again from the printed order list.

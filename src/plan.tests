@@ -162,3 +162,34 @@ test "a quarter is weighed against its own months" {
   set_time_limit(120s)
   expect_best(each(0..300), Goals {}, all_spans.filter(span => span.last <= 3))
 }
+
+// Random cases seldom give three months three different levels, so this tries every combination.
+test "the cheapest way to buy any three monthly levels is found" {
+  levels = [each(0..4), each(0..4), each(0..4)]
+  var given = portfolio_of("2028-01", "2028-03", hour => Mw(levels[hour.date.month - 1]))
+  quarter_price = each(7000, 9000)
+  quotes = all_spans.filter(span => span.last <= 3).map(span => {
+    price = if span.first == span.last { 8000 } else { quarter_price }
+    Quote {
+      name: "base {span.name}",
+      is_peak: false,
+      first: span.first,
+      last: span.last,
+      lot: 1000,
+      price,
+    }
+  })
+
+  for quote in quotes {
+    given.prices[product(quote.name)] = EurPerMwh.units(quote.price)
+  }
+
+  months = List.filled_by(3, month => {
+    kind = HourKind { is_peak: false, demand: 1000 * levels[month], existing: 0 }
+    Map.of_pairs([(kind, [744, 696, 743][month])])
+  })
+
+  market = Market { quotes, months }
+  expect market.every_outcome(Goals {}).map(other => other.rank(Goals {})).min()
+    == market.outcome_of(Plan(given)).rank(Goals {})
+}
