@@ -1,5 +1,6 @@
-// Compares plans with the best of every possible order list, in small markets. The model that
-// scores a list works on plain numbers, in kW and cents, and calls none of the program's code.
+// Compares plans with the best of every possible order list in small markets, and with a plain
+// search in larger ones. The models work on plain numbers, in kW and cents, and call none of the
+// program's code.
 import random
 import ./balance { Totals }
 import ./coverage { Limits, Percent }
@@ -42,7 +43,7 @@ data Quote { name: Text, is_peak: Bool, span: Span, lot: Int, price: Int }
 // Hours that are alike are counted together, to keep the model quick.
 data HourKind { is_peak: Bool, demand: Int, existing: Int }
 data Month { number: Int, kinds: Map<HourKind, Int>, min_percent: Int, max_percent: Int }
-data Market { quotes: List<Quote>, months: List<Month> }
+data Market { quotes: List<Quote>, months: List<Month>, top_mw: Int = 3 }
 
 data Outcome { mismatch: Int = 0, orders: Int, cost: Int = 0, flagged: Int = 0 }
 
@@ -71,11 +72,12 @@ fn Market.outcome(self, lots: [Int]) -> Outcome {
   outcome
 }
 
-// Returns more lots than could be needed. No demand is above three lots, but a lower limit may ask
-// for more. Peak may have only a quarter of the hours, and so take four times as many to reach it.
+// Returns more lots than could be needed. No demand is above `top_mw`, and no lot is below
+// 1 MW, but a lower limit may ask for more. Peak may have only a quarter of the hours, and so take
+// four times as many to reach it.
 fn Market.most_lots(self, is_peak: Bool, goals: Goals) -> Int {
   percent = if goals.keep_limits { @months.map(month => month.min_percent).max() else 0 } else { 0 }
-  max(3, (3 * percent * if is_peak { 4 } else { 1 }).ceil_div(100)) + 1
+  max(@top_mw, (@top_mw * percent * if is_peak { 4 } else { 1 }).ceil_div(100)) + 1
 }
 
 fn Market.every_outcome(self, goals: Goals) -> List<Outcome> {
@@ -93,6 +95,8 @@ data Draw {
   forecast: Span = year_from(1),
   spans: List<Span> = across_2028,
   limits: List<(Int, Int)> = [(90, 110)],
+  top_mw: Int = 3,
+  pattern_count: Size = 3,  // The months share this many daily patterns of demand.
 }
 
 const any_limits: List<(Int, Int)> = [
@@ -111,9 +115,14 @@ const any_limits: List<(Int, Int)> = [
 // so that there are often ties.
 fn random_case(seed: Int, draw: Draw, quote_count: Size) -> (Portfolio, Market) {
   var rng = random.new(seed)
-  patterns = List.filled_by(3, _ => List.filled_by(4, _ => 500 * rng.below(7)))
-  by_month =
-    List.filled_by(draw.forecast.last - draw.forecast.first + 1, _ => patterns[rng.below(3)])
+  patterns = List.filled_by(
+    draw.pattern_count,
+    _ => List.filled_by(4, _ => 500 * rng.below(2 * draw.top_mw + 1)),
+  )
+  by_month = List.filled_by(
+    draw.forecast.last - draw.forecast.first + 1,
+    _ => patterns[rng.below(patterns.size)],
+  )
   (first, last) = (month_span(draw.forecast.first), month_span(draw.forecast.last))
   var given = portfolio_of(first.name(), last.name(), hour => {
     number = (hour.date.year - 2028) * 12 + hour.date.month
@@ -169,7 +178,7 @@ fn random_case(seed: Int, draw: Draw, quote_count: Size) -> (Portfolio, Market) 
 
   // What reaches outside the forecast keeps its price, but no list may have it.
   quotes.retain(quote => draw.forecast.covers(quote.span))
-  (given, Market { quotes, months })
+  (given, Market { quotes, months, top_mw: draw.top_mw })
 }
 
 // Also checks that what the plan reports about itself is what the model finds.
@@ -184,9 +193,81 @@ fn Market.outcome_of(self, plan: Plan) -> Outcome {
   outcome
 }
 
-fn Outcome.rank(self, goals: Goals) -> (Int, Int, Int, Int) {
+type Rank = (Int, Int, Int, Int)
+
+fn Outcome.rank(self, goals: Goals) -> Rank {
   flagged = if goals.keep_limits { @flagged } else { 0 }
   (flagged, @mismatch + goals.min_gain.units * @orders, @orders, @cost)
+}
+
+fn plus(a: Rank, b: Rank) -> Rank { (a.0 + b.0, a.1 + b.1, a.2 + b.2, a.3 + b.3) }
+
+fn Span.parts(self) -> List<Span> {
+  match @last - @first {
+    0 => []
+    2 => List.filled_by(3, i => month_span(@first + i))
+    else => List.filled_by(4, i => quarter_from(@first + 3 * i))
+  }
+}
+
+// Returns the rank of a month that gets so many lots, apart from their orders and cost.
+fn Market.fit(self, month: Month, base: Int, peak: Int, goals: Goals) -> Rank {
+  quotes = [false, true].map(is_peak => {
+    lot = @quotes.first_where(quote => quote.is_peak == is_peak)?.lot else 0
+    Quote { name: "", is_peak, span: month_span(month.number), lot, price: 0 }
+  })
+
+  Outcome { ..Market { quotes, months: [month] }.outcome([base, peak]), orders: 0 }.rank(goals)
+}
+
+// Lists what it adds to a rank to order 0, 1, 2 or more lots of one product.
+fn Market.order_ranks(self, span: Span, is_peak: Bool, goals: Goals) -> List<Rank> {
+  quote =
+    @quotes.first_where(q => q.span == span and q.is_peak == is_peak) else return [(0, 0, 0, 0)]
+  alone = Market { quotes: [quote], months: @months }
+  List.filled_by(@most_lots(is_peak, goals) + 1, lots => {
+    Outcome { ..alone.outcome([lots]), mismatch: 0, flagged: 0 }.rank(goals)
+  })
+}
+
+// Returns a span's best rank for each number of base and peak lots that's held around it. It tries
+// every amount of the span's own two products on top of each.
+fn Market.best_ranks(self, span: Span, goals: Goals) -> List<List<Rank>> {
+  (bases, peaks) = (@most_lots(false, goals) + 1, @most_lots(true, goals) + 1)
+  parts = span.parts().map(part => @best_ranks(part, goals))
+  month = @months.first_where(month => month_span(month.number) == span)
+  inside = List.filled_by(bases, base => List.filled_by(peaks, peak => {
+    var rank: Rank = if month is some(only) { @fit(only, base, peak, goals) } else { (0, 0, 0, 0) }
+    for part in parts { rank = plus(rank, part[base][peak]) }
+    rank
+  }))
+
+  (base_orders, peak_orders) = (@order_ranks(span, false, goals), @order_ranks(span, true, goals))
+  List.filled_by(bases, base => List.filled_by(peaks, peak => {
+    var best = inside[base][peak]
+    for more_base, base_order in base_orders.first_items(bases - base) {
+      for more_peak, peak_order in peak_orders.first_items(peaks - peak) {
+        rank = plus(inside[base + more_base][peak + more_peak], plus(base_order, peak_order))
+        if rank < best { best = rank }
+      }
+    }
+
+    best
+  }))
+}
+
+const all_years: List<Span> = [year_from(-11), year_from(1), year_from(13)]
+
+// The plain search, for markets with too many lists to try them all.
+fn Market.best_rank(self, goals: Goals) -> Rank {
+  var total: Rank = (0, 0, 0, 0)
+  for year in all_years {
+    if @months.any(month => year.has(month.number)) {
+      total = plus(total, @best_ranks(year, goals)[0][0])
+    }
+  }
+
+  total
 }
 
 fn expect_best(seed: Int, goals: Goals, draw: Draw = Draw {}) {
@@ -268,4 +349,36 @@ test "the cheapest way to buy any three monthly levels is found" {
   market = Market { quotes, months }
   expect market.every_outcome(Goals {}).map(other => other.rank(Goals {})).min()
     == market.outcome_of(Plan(given)).rank(Goals {})
+}
+
+test "the plain search agrees with trying every list" {
+  set_time_limit(120s)
+  goals = each(all_goals)
+  spans = across_2028 + [month_span(0)]
+  draw = Draw { forecast: Span { first: 0, last: 12 }, spans, limits: any_limits }
+  (_, market) = random_case(each(0..15), draw, 4)
+  expect market.every_outcome(goals).map(other => other.rank(goals)).min()
+    == market.best_rank(goals)
+}
+
+// Any stretch of 2027 to 2029 is forecast, and a half or all of those years' products are priced.
+fn expect_best_of_many(seed: Int, goals: Goals, top_mw: Int) {
+  var rng = random.new(-seed)
+  first = 1 - rng.below(5)
+  forecast = Span { first, last: first + [2, 5, 11, 15, 19][rng.below(5)] }
+  quarters = all_years.flat_map(year => year.parts())
+  spans = all_years + quarters + quarters.flat_map(quarter => quarter.parts())
+  draw = Draw { forecast, spans, limits: any_limits, top_mw, pattern_count: 2 + rng.below(8) }
+  (given, market) = random_case(seed, draw, spans.size * (1 + rng.below(2)))
+  expect market.outcome_of(Plan(given, goals)).rank(goals) == market.best_rank(goals)
+}
+
+test "the best list is found among all the products, for up to 20 lots of demand" {
+  set_time_limit(120s)
+  expect_best_of_many(each(0..60), Goals { min_gain: each(0, 372) }, top_mw: 20)
+}
+
+test "the limits are kept best among all the products, for up to 6 lots of demand" {
+  set_time_limit(120s)
+  expect_best_of_many(each(0..60), Goals { keep_limits: true, min_gain: each(0, 372) }, top_mw: 6)
 }
