@@ -5,14 +5,32 @@ import ./forecast
 import ./market
 import ./sheet { BadInput, Sheet }
 
+fn path_of(folder: Path, name: Str) -> Path { "{folder}/{name}" }
+
 fn open(folder: Path, name: Str) -> Sheet {
-  bytes = io.read("{folder}/{name}") catch e { fail BadInput { message: "{e.unquoted()}" } }
+  claim if succeeds {
+    any io.read(path, _) returned bytes {
+      path == path_of(folder, name) and result.text == bytes.utf8_lossy()
+    }
+  }
+
+  bytes = io.read(path_of(folder, name)) catch e { fail BadInput { message: "{e.unquoted()}" } }
 
   // Every cell that's used is ASCII, so a Windows umlaut in another column needn't stop the run.
   Sheet { name, text: bytes.utf8_lossy() }
 }
 
 pub fn read_portfolio(folder: Path) -> Portfolio {
+  // Each month is judged by the limits that limits.csv has for it.
+  claim if succeeds {
+    any open(from, name) returned file {
+      from == folder
+        and name == "limits.csv"
+        and market.read_limits(file) returns listed
+        and every given in result.months { market.limits_for(given.month, listed) == given.limits }
+    }
+  }
+
   changes = forecast.read_clock_changes(open(folder, "clock-changes.csv"))
   limits_sheet = open(folder, "limits.csv")
   all_limits = market.read_limits(limits_sheet)

@@ -91,6 +91,21 @@ data LimitRow { period: Period, min_percent: Limit, max_percent: Limit }
 LimitRow is csv.Csv
 
 pub fn read_limits(sheet: Sheet) -> Map<Period, Limits> {
+  // Every row's limits are kept for its period, and there are no others.
+  claim if succeeds {
+    every (_, row) in sheet.rows<LimitRow>() {
+      result.get(row.period) is some(found)
+        and found.min == row.min_percent
+        and found.max == row.max_percent
+    }
+  }
+
+  claim if succeeds {
+    every period, _ in result {
+      any (_, row) in sheet.rows<LimitRow>() { row.period == period }
+    }
+  }
+
   var limits = Map<Period, Limits>()
   for (line, row) in sheet.rows<LimitRow>() {
     if limits.has(row.period) { fail sheet.problem_at(line, "{row.period} is listed twice") }
@@ -106,6 +121,11 @@ pub fn read_limits(sheet: Sheet) -> Map<Period, Limits> {
 
 // A month's own limits come before its quarter's, and those before its year's.
 pub fn limits_for(month: YearMonth, limits: Map<Period, Limits>) -> Limits? {
+  spec own = limits.get(:month(month))
+  spec of_quarter = limits.get(:quarter(month.year, (month.month + 2) / 3))
+  spec of_year = limits.get(:year(month.year))
+  claim result == (own else of_quarter else of_year)
+
   around = limits.entry_list().filter(entry => entry.key.has(month))
   around.min_by(entry => entry.key.months().size)?.value
 }
