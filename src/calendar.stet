@@ -24,7 +24,16 @@ pub spec fn times_shown(start: HourOfDay, change: ClockChange?) -> Int {
   }
 }
 
+spec fn is_in_order(hours: [Hour]) -> Bool {
+  every at in 1..hours.size {
+    (earlier, later) = (hours[at - 1], hours[at])
+    earlier.date.day < later.date.day
+      or (earlier.date == later.date and earlier.start <= later.start)
+  }
+}
+
 pub fn hours_of_day(date: Date, change: ClockChange?) -> List<Hour> {
+  claim is_in_order(result) and every hour in result { hour.date == date }
   claim result.size == match change {
     none => 24
     some(:skips(_)) => 23
@@ -38,6 +47,8 @@ pub fn hours_of_day(date: Date, change: ClockChange?) -> List<Hour> {
 
   var hours = List<Hour>()
   for start in 0..24 {
+    invariant is_in_order(hours)
+      and every hour in hours { hour.date == date and hour.start < start }
     invariant hours.size == match change {
       some(:skips(skipped)) if skipped < start => start - 1
       some(:repeats(repeated)) if repeated < start => start + 1
@@ -62,6 +73,7 @@ pub fn hours_of_day(date: Date, change: ClockChange?) -> List<Hour> {
 
 // Lists a month's hours in the order in which they pass.
 pub fn hours_of_month(month: YearMonth, changes: ClockChanges) -> List<Hour> {
+  claim is_in_order(result)
   claim every hour: Hour {
     result.count(listed => listed == hour)
       == if hour.date.year_month() == month {
@@ -73,6 +85,7 @@ pub fn hours_of_month(month: YearMonth, changes: ClockChanges) -> List<Hour> {
 
   var hours = List<Hour>()
   for days_before in 0..time.days_in_month(month.year, month.month) {
+    invariant is_in_order(hours) and every hour in hours { hour.date.day <= days_before }
     invariant every hour: Hour {
       is_done = hour.date.year_month() == month and hour.date.day <= days_before
       hours.count(listed => listed == hour)

@@ -21,6 +21,21 @@ fn open(folder: Path, name: Str) -> Sheet {
 }
 
 pub fn read_portfolio(folder: Path) -> Portfolio {
+  // The months are those of forecast.csv, on the clock of clock-changes.csv.
+  claim if succeeds {
+    any open(from, name) returned file {
+      from == folder
+        and name == "forecast.csv"
+        and any open(clock_from, clock_name) returned clock {
+          clock_from == folder
+            and clock_name == "clock-changes.csv"
+            and forecast.read_clock_changes(clock) returns on_clock
+            and forecast.read_forecast(file, on_clock) returns listed
+            and result.months.map(given => (given.month, given.demand)) == listed
+        }
+    }
+  }
+
   // Each month is judged by the limits that limits.csv has for it.
   claim if succeeds {
     any open(from, name) returned file {

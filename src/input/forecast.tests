@@ -53,6 +53,22 @@ test "a forecast that lacks any one hour is refused" (line: u16) {
   expect outcome(lines.join("\n"), german_changes()).starts_with("f.csv: ")
 }
 
+test "a forecast that has any one hour again, anywhere, is refused" (line: u16, place: u16) {
+  text = forecast_text("2028-10", "2028-11", "1")
+  var lines = text.lines()
+  lines.insert(1 + Int(place) % lines.size, lines[1 + Int(line) % (745 + 720)])
+  expect outcome(lines.join("\n"), german_changes()).starts_with("f.csv: ")
+}
+
+test "a forecast may cross a year's end, but not skip a year or go back" {
+  december = forecast_text("2027-12", "2027-12", "1")
+  expect outcome(forecast_text("2027-12", "2028-02", "1"), Map()) == "[744, 744, 696]"
+
+  next = each("2029-01", "2027-01", "2027-12")
+  expect outcome(december + forecast_text(next, next, "1").trim_prefix("date,hour,mw\n"), Map())
+    == "f.csv: line 746: expected 2028-01-01 00:00, but found {next}-01 00:00"
+}
+
 test "the forecast has to be whole months in a row" {
   january = forecast_text("2028-01", "2028-01", "1")
   expect outcome("date,hour,mw\n", Map()) == "f.csv: there are no hours"
