@@ -46,6 +46,34 @@ pub fn read_portfolio(folder: Path) -> Portfolio {
     }
   }
 
+  // The rest is just what its own file has.
+  claim if succeeds {
+    any open(from, name) returned file {
+      from == folder
+        and name == "blocks.csv"
+        and market.read_definitions(file) returns listed
+        and result.definitions == listed
+    }
+  }
+
+  claim if succeeds {
+    any open(from, name) returned file {
+      from == folder
+        and name == "purchases.csv"
+        and market.read_purchases(file) returns listed
+        and result.existing == listed
+    }
+  }
+
+  claim if succeeds {
+    any open(from, name) returned file {
+      from == folder
+        and name == "prices.csv"
+        and market.read_prices(file) returns listed
+        and identical(result.prices, listed)
+    }
+  }
+
   changes = forecast.read_clock_changes(open(folder, "clock-changes.csv"))
   limits_sheet = open(folder, "limits.csv")
   all_limits = market.read_limits(limits_sheet)

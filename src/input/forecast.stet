@@ -17,6 +17,10 @@ pub ClockTime is FromText {
   misfit = "must be a full hour, such as 08:00"
 
   fn read(text: Str) -> ClockTime? {
+    claim if result is some(time) {
+      text.ends_with(":00") and text.bytes[..text.size - 3].parse_digits(10) == time.hour
+    }
+
     hour = try (try text.strip_suffix(":00")).parse_digits(10)
     if hour > 24 { return none }
     ClockTime { hour: Int(hour) }

@@ -10,22 +10,60 @@ import ./sheet { Sheet }
 
 const weekday_names: [Str; 7] = ["mon", "tue", "wed", "thu", "fri", "sat", "sun"]
 
+// A range of days includes both of its ends.
+spec fn has_day(range: [u8], day: Int) -> Bool {
+  (first, last) = range.cut('-')
+  (any at in 0..7 { at <= day and weekday_names[at] == first })
+    and (any at in 0..7 { day <= at and weekday_names[at] == (last else first) })
+}
+
 // Reads days and ranges of days, as in "Mon-Wed Fri".
 fn read_weekdays(text: Str) -> [Bool; 7]? {
+  claim if result is some(days) {
+    every day in 0..7 {
+      days[day] == text.lower_ascii().word_list().any(range => has_day(range, day))
+    }
+  }
+
   var days = [false; 7]
-  for range in text.lower_ascii().words() {
+  ranges = text.lower_ascii()
+  for at, range in ranges.words().list() {
+    invariant every day in 0..7 {
+      days[day] == ranges.word_list()[..at].any(done => has_day(done, day))
+    }
+
     (first_name, last_name) = range.cut('-')
     first = try weekday_names.find(first_name)
     last = try weekday_names.find(last_name else first_name)
     if last < first { return none }
-    for day in first..=last { days[day] = true }
+    prove every day in 0..7 { has_day(range, day) == (first <= day <= last) }
+    spec earlier = days
+    for day in first..last + 1 {
+      invariant every other in 0..7 { days[other] == (earlier[other] or first <= other < day) }
+
+      days[day] = true
+    }
   }
 
   if days.has(true) { days } else { none }
 }
 
+// A range of hours has the hour that begins at its start, but not the one that begins at its end.
+fn has_hour(range: Str, hour: Int) -> Bool {
+  (start, some(end)) = range.cut('-') else return false
+  ClockTime.read(start) is some(from)
+    and ClockTime.read(end) is some(to)
+    and from.hour <= hour < to.hour
+}
+
 // Reads ranges of hours, as in "07:00-10:00 17:00-20:00".
 fn read_hour_ranges(text: Str) -> [Bool; 24]? {
+  claim if result is some(hours) {
+    every hour in 0..24 {
+      hours[hour] == text.word_list().any(range => has_hour(range, hour))
+    }
+  }
+
   var hours = [false; 24]
   for range in text.words() {
     (from_text, to_text) = range.cut('-')
@@ -42,8 +80,38 @@ data BlockRow { block: Shape, days: Text, hours: Text, lot_mw: LotSize }
 BlockRow is csv.Csv
 
 pub fn read_definitions(sheet: Sheet) -> Definitions {
+  // Both shapes have a row, each has its own row's lot size, and peak has its row's days and hours.
+  claim if succeeds {
+    every shape: Shape {
+      any (_, row) in sheet.rows<BlockRow>() { row.block == shape }
+    }
+  }
+
+  claim if succeeds {
+    every (_, row) in sheet.rows<BlockRow>() {
+      match row.block {
+        :base => result.base_lot == row.lot_mw
+        :peak => result.peak_lot == row.lot_mw
+          and read_weekdays(row.days) == result.peak_hours.weekdays
+          and read_hour_ranges(row.hours) == result.peak_hours.hours
+      }
+    }
+  }
+
   var found = Map<Shape, (LotSize, PeakHours)>()
-  for (line, row) in sheet.rows<BlockRow>() {
+  rows = sheet.rows<BlockRow>()
+  for at, (line, row) in rows {
+    invariant every shape, _ in found {
+      any (_, done) in rows[..at] { done.block == shape }
+    }
+
+    invariant every (_, done) in rows[..at] {
+      found.get(done.block) is some((lot, times))
+        and lot == done.lot_mw
+        and read_weekdays(done.days) == times.weekdays
+        and read_hour_ranges(done.hours) == times.hours
+    }
+
     if found.has(row.block) {
       fail sheet.problem_at(line, "{row.block.name} is listed twice")
     }
@@ -68,6 +136,21 @@ data PriceRow { block: Shape, period: Period, eur_per_mwh: Price }
 PriceRow is csv.Csv
 
 pub fn read_prices(sheet: Sheet) -> Map<Product, Price> {
+  // Every row's price is kept for its product, and there are no others.
+  claim if succeeds {
+    every (_, row) in sheet.rows<PriceRow>() {
+      result.get(Product { shape: row.block, period: row.period }) == row.eur_per_mwh
+    }
+  }
+
+  claim if succeeds {
+    every product, _ in result {
+      any (_, row) in sheet.rows<PriceRow>() {
+        row.block == product.shape and row.period == product.period
+      }
+    }
+  }
+
   var prices = Map<Product, Price>()
   for (line, row) in sheet.rows<PriceRow>() {
     product = Product { shape: row.block, period: row.period }
@@ -82,6 +165,16 @@ data PurchaseRow { block: Shape, period: Period, mw: Power }
 PurchaseRow is csv.Csv
 
 pub fn read_purchases(sheet: Sheet) -> List<Block> {
+  // Each row is one purchase, even if another row is just the same.
+  claim if succeeds {
+    rows = sheet.rows<PurchaseRow>()
+    result.size == rows.size and every at, (_, row) in rows {
+      result[at].product.shape == row.block
+        and result[at].product.period == row.period
+        and result[at].power == row.mw
+    }
+  }
+
   sheet.rows<PurchaseRow>().map(((_, row)) => {
     Block { product: Product { shape: row.block, period: row.period }, power: row.mw }
   })

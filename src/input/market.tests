@@ -33,6 +33,24 @@ test "peak may have several ranges" {
   for hour in 0..24 { expect peak.hours[hour] == (hour is 0 | 22 | 23) }
 }
 
+// The claims say nothing of a definition that's refused, and take the days' names from the code.
+test "every range that runs forward is accepted" {
+  names = ["Mon", "Tue", "Wed", "Thu", "Fri", "Sat", "Sun"]
+  for first in 0..7 {
+    for last in 0..7 {
+      days = read_weekdays("{names[first]}-{names[last]}")
+      expect days?.find(true) == if first <= last { first } else { none }
+    }
+  }
+
+  for from in 0..=24 {
+    for to in 0..=24 {
+      hours = read_hour_ranges("{from.zero_pad(2)}:00-{to.zero_pad(2)}:00")
+      expect hours?.find(true) == if from < to { from } else { none }
+    }
+  }
+}
+
 test "unclear definitions are refused" {
   expect refusal(definitions, "") == "base isn't defined"
   expect refusal(definitions, base_row) == "peak isn't defined"
