@@ -1,17 +1,33 @@
 // What's on offer for a forecast, and what an order for it delivers and costs.
-import ./blocks { Block, Product }
-import ./portfolio { Portfolio }
+part proofs/orders
+
+import ./blocks { Block, PeakHours, Product }
+import ./calendar { Hour }
+import ./portfolio { Demand, Portfolio }
 import ./units { Eur, LotSize, Mwh, Price, for_one_hour }
 
 pub data Offer { product: Product, lot: LotSize, price: Price, hours: Int }
 
 // In thousandths of a cent, which needs no rounding.
-pub fn Offer.exact_lot_cost(self) -> i128 { i128(@lot.units) * @hours * @price.units }
+pub fn Offer.exact_lot_cost(self) -> i128 {
+  claim result == @lot.units * @hours * @price.units
+
+  i128(@lot.units) * @hours * @price.units
+}
+
+// How many of the forecast's hours a product delivers in.
+pub spec fn hours_delivered(product: Product, portfolio: Portfolio) -> Int {
+  peak = portfolio.definitions.peak_hours
+  portfolio.months.sum(
+    month => month.demand.count(demand => product.delivers_in(demand.hour, peak))
+  )
+}
 
 pub spec fn is_on_offer(offer: Offer, portfolio: Portfolio) -> Bool {
   portfolio.prices.get(offer.product) == offer.price
     and offer.lot == portfolio.definitions.lot(offer.product.shape)
     and portfolio.has_forecast_for(offer.product.period)
+    and offer.hours == hours_delivered(offer.product, portfolio)
 }
 
 // A product can be bought if it has a price, and there's a forecast for all of its months.
@@ -42,9 +58,23 @@ pub fn Order.block(self) -> Block {
   Block { product: @offer.product, power: @offer.lot * @lots }
 }
 
-pub fn Order.energy(self) -> Mwh { for_one_hour(@block().power) * @offer.hours }
+pub spec fn Order.kwh(self) -> Int { @offer.lot.units * @lots * @offer.hours }
+
+pub spec fn Order.kw_in(self, hour: Hour, peak: PeakHours) -> Int {
+  if @offer.product.delivers_in(hour, peak) { @offer.lot.units * @lots } else { 0 }
+}
+
+pub fn Order.energy(self) -> Mwh {
+  claim result.units == @kwh()
+
+  for_one_hour(@block().power) * @offer.hours
+}
 
 pub fn Order.cost(self) -> Eur {
+  // It's within half a cent of the exact cost.
+  spec exact = @offer.price.units * @kwh()
+  claim exact - 500 <= result.units * 1000 <= exact + 500
+
   Eur.units(@offer.price.units).mul(@energy(), :half_up)
     else panic("the ranges of Power and Price keep a year's cost in range")
 }

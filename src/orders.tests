@@ -1,4 +1,5 @@
 import ./fixtures { portfolio_of, product }
+import ./units { EurPerMwh }
 
 test "a product needs a price, and a forecast for all of its months" {
   var given = portfolio_of("2028-02", "2028-06", _ => 10)
@@ -21,4 +22,14 @@ test "an order's cost counts the short day, and is rounded once" {
   order = Order { offer, lots: 3 }
   expect order.energy() == 222.9    // 0.3 MW for 743 hours
   expect order.cost() == 17_843.15  // from 17,843.145
+}
+
+test "a peak order has the peak hours, and half a cent is rounded away from zero" {
+  var given = portfolio_of("2028-02", "2028-03", _ => 10)
+  given.definitions.peak_lot = 0.125
+  (price, cost) = each((EurPerMwh(0.01), Eur(0.32)), (EurPerMwh(-0.01), Eur(-0.32)))
+  given.prices[product("peak 2028-02")] = price
+  offer = offer_for(product("peak 2028-02"), given) else panic("it has a price")
+  order = Order { offer, lots: 1 }
+  expect (offer.hours, order.energy(), order.cost()) == (21 * 12, 31.5, cost)
 }

@@ -12,15 +12,31 @@ pub fn Plan.new(portfolio: Portfolio, goals: Goals = Goals {}) -> Plan {
   // The balance is that of the very orders that are listed.
   claim result.months == balance.of_months(portfolio, result.orders.map(order => order.block()))
 
+  // The energy that's ordered and charged for is the energy that the hours get.
+  claim result.orders.sum(order => order.kwh())
+    == result.months.sum(month => month.hours.sum(hour => hour.proposed.units))
+
   proposed = search.best_orders(portfolio, goals)
   if proposed.any(order => orders.offer_for(order.offer.product, portfolio) != order.offer) {
     panic("the search proposed something that isn't on offer")
   }
 
-  Plan {
-    orders: proposed,
-    months: balance.of_months(portfolio, proposed.map(order => order.block())),
+  ordered = proposed.map(order => order.block())
+  months = balance.of_months(portfolio, ordered)
+  spec peak = portfolio.definitions.peak_hours
+  proof orders.total_is_delivered(proposed, portfolio)
+  prove every m, given in portfolio.months {
+    every h, demand in given.demand {
+      months[m].hours[h].proposed.units == orders.kw_of(proposed, demand.hour, peak)
+    }
   }
+
+  prove every m, given in portfolio.months {
+    months[m].hours.sum(hour => hour.proposed.units)
+      == given.demand.sum(demand => orders.kw_of(proposed, demand.hour, peak))
+  }
+
+  Plan { orders: proposed, months }
 }
 
 pub fn Plan.flagged_months(self) -> List<MonthBalance> {
