@@ -1,5 +1,5 @@
 #!/usr/bin/env python3
-"""Runs the built program on the example, and works out its figures again from its order list."""
+"""Runs the built program on whole years, and works out each figure again from the lots."""
 import csv
 import datetime
 import os
@@ -7,14 +7,20 @@ import pathlib
 import shutil
 import subprocess
 import sys
-from decimal import Decimal
+from decimal import ROUND_CEILING, ROUND_FLOOR, ROUND_HALF_UP, Decimal
 
 EXAMPLE = pathlib.Path(__file__).resolve().parent.parent / "example"
+WEEKDAYS = ["Mon", "Tue", "Wed", "Thu", "Fri", "Sat", "Sun"]
+CENT = Decimal("0.01")
 
 
 def read(name):
     with open(f"in/{name}.csv") as file:
         return list(csv.reader(file))[1:]
+
+
+def write(name, *lines):
+    pathlib.Path(f"in/{name}.csv").write_text("\n".join(lines) + "\n")
 
 
 def number(text):
@@ -25,56 +31,135 @@ def periods_around(date):
     return [f"{date:%Y-%m}", f"{date.year}-Q{(date.month + 2) // 3}", f"{date.year}"]
 
 
-def delivered(blocks, date, hour):
-    shapes = ["base", "peak"] if date.weekday() < 5 and "08:00" <= hour < "20:00" else ["base"]
-    periods = periods_around(date)
-    return sum(number(mw) for shape, period, mw in blocks if shape in shapes and period in periods)
+def products_by_hour():
+    """Lists the products that deliver in each hour of the forecast."""
+    [(days, hours)] = [(days, hours) for shape, days, hours, _ in read("blocks") if shape == "peak"]
+    first, last = map(WEEKDAYS.index, days.split("-"))
+    start, end = hours.split("-")
+    products = []
+    for day, hour, _ in read("forecast"):
+        date = datetime.date.fromisoformat(day)
+        is_peak = first <= date.weekday() <= last and start <= hour < end
+        shapes = ["base", "peak"] if is_peak else ["base"]
+        products.append({(shape, period) for shape in shapes for period in periods_around(date)})
+    return products
+
+
+def delivered(blocks, products):
+    return sum(number(mw) for shape, period, mw in blocks if (shape, period) in products)
 
 
 def run(*options):
     return subprocess.run([os.environ["PROGRAM"], "in", *options], capture_output=True, text=True)
 
 
-def audit(usual_mw, *options):
-    """Returns the months that are flagged."""
-    shutil.copytree(EXAMPLE, "in", dirs_exist_ok=True)
-    with open("in/forecast.csv", "w") as file:
-        subprocess.run([sys.executable, "in/make_forecast.py", usual_mw], stdout=file, check=True)
+def audit_orders(rows, total, by_hour):
+    lot_sizes = {shape: number(lot) for shape, _, _, lot in read("blocks")}
+    prices = {(shape, period): number(price) for shape, period, price in read("prices")}
+    energies, costs = [], []
+    for shape, period, lots, *printed in rows:
+        assert int(lots.replace(",", "")) >= 1
+        mw, price = number(lots) * lot_sizes[shape], prices[shape, period]
+        hours = sum((shape, period) in products for products in by_hour)
+        cost = (mw * hours * price).quantize(CENT, ROUND_HALF_UP)
+        assert list(map(number, printed)) == [mw, hours, mw * hours, price, cost], (shape, period)
+        energies.append(mw * hours)
+        costs.append(cost)
 
-    summary = run(*options)
-    lines = [line.split() for line in summary.stdout.splitlines() if line]
-    orders = [(words[0], words[1], words[3]) for words in lines if words[0] in ("base", "peak")]
-    hourly = list(csv.reader(run("--hourly", *options).stdout.splitlines()))[1:]
+    assert list(map(number, total[1:])) == [sum(energies), sum(costs)], total
+
+
+def audit_hours(hourly, orders, by_hour):
+    """Returns each month's hours, as forecast, existing, proposed, shortage and surplus."""
     assert [row[:3] for row in hourly] == read("forecast")
-
     purchases, months = read("purchases"), {}
-    for day, hour, *amounts in hourly:
-        date = datetime.date.fromisoformat(day)
+    for (day, hour, *amounts), products in zip(hourly, by_hour):
         forecast, existing, proposed, remainder = map(Decimal, amounts)
-        assert existing == delivered(purchases, date, hour), (day, hour)
-        assert proposed == delivered(orders, date, hour), (day, hour)
+        assert existing == delivered(purchases, products), (day, hour)
+        assert proposed == delivered(orders, products), (day, hour)
         assert existing + proposed + remainder == forecast, (day, hour)
         row = (forecast, existing, proposed, max(remainder, 0), max(-remainder, 0))
-        months.setdefault(date.replace(day=1), []).append(row)
+        months.setdefault(day[:7], []).append(row)
+    return months
 
-    limits = {period: (number(low), number(high)) for period, low, high in read("limits")}
+
+def audit_months(rows, months):
+    """Returns the months that are flagged."""
+    assert [printed[0] for printed in rows] == list(months)
+    limits = {period: (low, high) for period, low, high in read("limits")}
     flagged = []
-    for month, rows in months.items():
-        totals = [sum(column) for column in zip(*rows)]
-        [printed] = [words for words in lines if words[0] == f"{month:%Y-%m}"]
+    for printed, (month, hours) in zip(rows, months.items()):
+        totals = [sum(column) for column in zip(*hours)]
         assert [number(cell) for cell in printed[1:6]] == totals, printed
-        low, high = next(limits[period] for period in periods_around(month) if period in limits)
+        periods = periods_around(datetime.date.fromisoformat(f"{month}-01"))
+        low, high = next(limits[period] for period in periods if period in limits)
         cover = 100 * (totals[1] + totals[2]) / totals[0]
-        flag = ["UNDER"] if cover < low else ["OVER"] if cover > high else []
-        assert printed[8:] == flag, printed
+        flag, rounding = [], ROUND_HALF_UP
+        if cover < number(low):
+            flag, rounding = ["UNDER"], ROUND_FLOOR
+        if cover > number(high):
+            flag, rounding = ["OVER"], ROUND_CEILING
+        shown = cover.quantize(CENT, rounding)
+        assert printed[6:] == [f"{shown}%", f"{low}-{high}%", *flag], printed
         if flag:
-            flagged.append(printed[0])
+            flagged.append(month)
+    return flagged
+
+
+def audit(*options):
+    """Returns the months that are flagged."""
+    summary = run(*options)
+    order_table, month_table, footer = [
+        [line.split() for line in part.splitlines()] for part in summary.stdout.split("\n\n")
+    ]
+    by_hour = products_by_hour()
+    audit_orders(order_table[2:-1], order_table[-1], by_hour)
+
+    orders = [(words[0], words[1], words[3]) for words in order_table[2:-1]]
+    hourly = list(csv.reader(run("--hourly", *options).stdout.splitlines()))[1:]
+    months = audit_hours(hourly, orders, by_hour)
+    flagged = audit_months(month_table[2:-1], months)
+
+    hours = [hour for month in months.values() for hour in month]
+    totals = [sum(column) for column in zip(*hours)]
+    assert list(map(number, month_table[-1][1:])) == totals
+    assert number(footer[0][1]) == sum(abs(forecast - existing) for forecast, existing, *_ in hours)
+    assert number(footer[0][4]) == totals[3] + totals[4]
 
     assert summary.returncode == (1 if flagged else 0)
     assert [line.split()[1] for line in summary.stderr.splitlines()] == flagged
     return flagged
 
 
-assert audit("50") == ["2028-01", "2028-04"]
-assert audit("2000") == ["2028-01", "2028-04"]
-assert audit("50", "--keep-limits") == []
+def use_example(usual_mw):
+    shutil.copytree(EXAMPLE, "in", dirs_exist_ok=True)
+    with open("in/forecast.csv", "w") as file:
+        subprocess.run([sys.executable, "in/make_forecast.py", usual_mw], stdout=file, check=True)
+
+
+def use_odd_market():
+    """Has the months around 2028, lots that aren't 1 MW, and a peak over the clock changes."""
+    use_example("50")
+    hours = [(day, hour) for day in range(1, 32) for hour in range(24)]
+    before, after = [
+        [f"{month}-{day:02},{hour:02}:00,{40 + hour % 7}.125" for day, hour in hours]
+        for month in ["2027-12", "2029-01"]
+    ]
+    write("forecast", "date,hour,mw", *before, *map(",".join, read("forecast")), *after)
+    blocks = ["peak,Wed-Sun,02:00-17:00,0.125", "base,Mon-Sun,00:00-24:00,0.7"]
+    write("blocks", "block,days,hours,lot_mw", *blocks)
+    more_prices = ["base,2027-12,-3.33", "peak,2027-12,-0.01", "base,2029-01,77.77", "base,2029,1"]
+    write("prices", "block,period,eur_per_mwh", *map(",".join, read("prices")), *more_prices)
+    write("purchases", "block,period,mw", "base,2027,3", "peak,2028-10,1.5", "peak,2028-10,1.5")
+    limits = ["2028-02,110,120", "2028,80,120", "2028-Q1,50,80.5", "2027-Q4,0,1000", "2029,95,105"]
+    write("limits", "period,min_percent,max_percent", *limits)
+
+
+use_example("50")
+assert audit() == ["2028-01", "2028-04"]
+assert audit("--keep-limits") == []
+use_example("2000")
+assert audit() == ["2028-01", "2028-04"]
+use_odd_market()
+assert audit() == ["2028-01", "2028-02", "2028-03"]
+assert audit("--keep-limits") == []
