@@ -73,8 +73,14 @@ pub spec fn MonthBalance.is_outside_limits(self) -> Bool {
   not (forecast * @limits.min.units <= bought * 10_000 <= forecast * @limits.max.units)
 }
 
+pub spec fn MonthBalance.is_under_limits(self) -> Bool {
+  bought = @hours.sum(hour => hour.existing.units) + @hours.sum(hour => hour.proposed.units)
+  bought * 10_000 < @hours.sum(hour => hour.forecast.units) * @limits.min.units
+}
+
 pub fn MonthBalance.status(self) -> Status {
   claim (result is not :within) == @is_outside_limits()
+  claim (result is :under) == @is_under_limits()
 
   totals = Totals(@hours)
   @limits.status(totals.bought(), totals.forecast)

@@ -1,7 +1,7 @@
 // Writes a plan out for the trader.
 import csv
 import unicode { Align }
-import ./balance { MonthBalance, Totals }
+import ./balance { HourBalance, MonthBalance, Totals }
 import ./calendar
 import ./coverage { Percent, Status }
 import ./orders { Order }
@@ -9,10 +9,15 @@ import ./plan { Plan }
 import ./portfolio { Portfolio }
 
 pub fn summary(plan: Plan, portfolio: Portfolio) -> Text {
+  spec month_table = format_rows(month_rows(plan.months))
+  claim result.starts_with(
+    "Proposed orders\n{order_table(plan.orders)}\nMonths, in MWh\n{month_table}"
+  )
+
   before = totals_of(balance.of_months(portfolio, [])).mismatch()
   after = totals_of(plan.months).mismatch()
   var text = "Proposed orders\n{order_table(plan.orders)}\n"
-  text.add("Months, in MWh\n{month_table(plan.months)}\n")
+  text.add("Months, in MWh\n{format_rows(month_rows(plan.months))}\n")
   text.add("Mismatch: {amount(before)} MWh now, {amount(after)} MWh with these orders.\n")
 
   unusable =
@@ -28,39 +33,64 @@ pub fn summary(plan: Plan, portfolio: Portfolio) -> Text {
 fn amount<D: Decimal>(value: D) -> Text { value.text().with_commas() }
 fn totals_of(months: [MonthBalance]) -> Totals { Totals(months.flat_map(month => month.hours)) }
 
+// A label, up to seven figures, and then any flag.
+fn format_rows(rows: [List<Text>]) -> Text {
+  unicode.format_table(rows, [Align.left] + List.filled(7, Align.right))
+}
+
 fn order_table(list: [Order]) -> Text {
-  if list.is_empty() { return "None.\n" }
+  claim if list.size > 0 { result == format_rows(order_rows(list)) }
+
+  if list.is_empty() { "None.\n" } else { format_rows(order_rows(list)) }
+}
+
+fn order_rows(list: [Order]) -> List<List<Text>> {
+  // Between the header and the total, each order has its row.
+  claim result.size == list.size + 2
+    and every at, order in list { result[at + 1] == order_row(order) }
 
   var rows: List<List<Text>> = [["Buy", "Lots", "MW", "Hours", "MWh", "EUR/MWh", "EUR"]]
-  for order in list {
-    rows.push([
-      "{order.offer.product}",
-      order.lots.with_commas(),
-      amount(order.block().power),
-      order.offer.hours.with_commas(),
-      amount(order.energy()),
-      amount(order.offer.price),
-      amount(order.cost()),
-    ])
-  }
+  for order in list { rows.push(order_row(order)) }
 
   energy = list.sum(order => order.energy())
   cost = list.sum(order => order.cost())
   rows.push(["Total", "", "", "", amount(energy), "", amount(cost)])
-  unicode.format_table(rows, [Align.left] + List.filled(6, Align.right))
+  rows
 }
 
-fn month_table(months: [MonthBalance]) -> Text {
+fn order_row(order: Order) -> List<Text> {
+  [
+    "{order.offer.product}",
+    order.lots.with_commas(),
+    amount(order.block().power),
+    order.offer.hours.with_commas(),
+    amount(order.energy()),
+    amount(order.offer.price),
+    amount(order.cost()),
+  ]
+}
+
+fn month_rows(months: [MonthBalance]) -> List<List<Text>> {
+  // Between the header and the total, each month has its row.
+  claim result.size == months.size + 2
+    and every at, month in months { result[at + 1] == month_row(month) }
+
   var rows: List<List<Text>> = [
     ["Month", "Forecast", "Existing", "Proposed", "Shortage", "Surplus", "Cover", "Limits", "Flag"],
   ]
   for month in months { rows.push(month_row(month)) }
   rows.push(energy_cells("Total", totals_of(months)))
-  unicode.format_table(rows, [Align.left] + List.filled(7, Align.right))
+  rows
 }
 
 fn month_row(month: MonthBalance) -> List<Text> {
   claim (result.last() == "UNDER" or result.last() == "OVER") == month.is_outside_limits()
+  claim (result.last() == "UNDER") == month.is_under_limits()
+
+  // It names its month, and has what remains under the headings Shortage and Surplus.
+  claim result.size == 9 and result[0] == "{month.month}"
+  claim result[4] == amount(Totals(month.hours).shortage)
+  claim result[5] == amount(Totals(month.hours).surplus)
 
   var cells = energy_cells("{month.month}", Totals(month.hours))
   cells.push(coverage_text(month))
@@ -113,21 +143,45 @@ pub fn warning(month: MonthBalance) -> Text {
   "{month.month} is {month.status().name} its coverage limits: {figures}"
 }
 
+spec fn csv_lines(rows: [List<Text>]) -> [u8] {
+  rows.flat_map(row => csv.format_row(row, row.size, ',') + "\n")
+}
+
 pub fn hourly_csv(plan: Plan) -> Text {
+  claim result == csv_lines(hourly_rows(plan.months))
+
+  rows = hourly_rows(plan.months)
   var out = csv.Writer.for_programs(',', line_ending: :lf)
-  out.write_row(["date", "hour", "forecast_mw", "existing_mw", "proposed_mw", "remainder_mw"])
-  for month in plan.months {
-    for row in month.hours {
-      out.write_row([
-        "{row.hour.date}",
-        calendar.clock_text(row.hour.start),
-        "{row.forecast}",
-        "{row.existing}",
-        "{row.proposed}",
-        "{row.remainder}",
-      ])
-    }
+  for at, row in rows {
+    invariant not out.escapes_formulas() and out.separator_byte() == ',' and out.row_ending() == :lf
+    invariant out.pending_text() == csv_lines(rows[..at])
+
+    out.write_row(row)
   }
 
   out.take_text()
+}
+
+fn hourly_rows(months: [MonthBalance]) -> List<List<Text>> {
+  // Below the header, each hour of each month has its row.
+  spec hours = months.flat_map(month => month.hours)
+  claim result.size == hours.size + 1
+    and every at, hour in hours { result[at + 1] == hour_row(hour) }
+
+  var rows: List<List<Text>> = [
+    ["date", "hour", "forecast_mw", "existing_mw", "proposed_mw", "remainder_mw"],
+  ]
+  for hour in months.flat_map(month => month.hours) { rows.push(hour_row(hour)) }
+  rows
+}
+
+fn hour_row(row: HourBalance) -> List<Text> {
+  [
+    "{row.hour.date}",
+    calendar.clock_text(row.hour.start),
+    "{row.forecast}",
+    "{row.existing}",
+    "{row.proposed}",
+    "{row.remainder}",
+  ]
 }
