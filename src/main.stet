@@ -30,6 +30,10 @@ fn complain(exit_code: u8, message: Str) -> u8 {
 fn print_and_flag(output: Str, plan: Plan) -> u8 {
   spec has_breach = plan.months.any(month => month.is_outside_limits())
   claim if has_breach { result != 0 } else { result != exit_flagged }
+  claim result == exit_output_lost or io.printed() == output.bytes
+  claim every month in plan.flagged_months() {
+    any complain(_, message) returned _ { message == report.warning(month) }
+  }
 
   flagged = plan.flagged_months()
   var exit_code: u8 = if flagged.is_empty() { 0 } else { exit_flagged }
@@ -37,11 +41,40 @@ fn print_and_flag(output: Str, plan: Plan) -> u8 {
     exit_code = complain(exit_output_lost, "the output is incomplete: {e.unquoted()}")
   }
 
-  for month in flagged { _ = complain(exit_flagged, report.warning(month)) }
+  for at, month in flagged {
+    invariant every done in flagged[..at] {
+      any complain(_, message) returned _ { message == report.warning(done) }
+    }
+
+    _ = complain(exit_flagged, report.warning(month))
+  }
+
   exit_code
 }
 
 fn main() -> u8 {
+  // What's printed is the plan for the folder and the options on the command line.
+  claim before print_and_flag(output, plan) {
+    any cli.read<Options>(_, _, _, _, _) returned asked {
+      any folder.read_portfolio(from) returned given {
+        from == asked.folder.path()
+          and plan
+            == Plan(given, Goals { keep_limits: asked.keep_limits, min_gain: asked.min_gain })
+          and output
+            == if asked.hourly { report.hourly_csv(plan) } else { report.summary(plan, given) }
+      }
+    }
+  }
+
+  // Once the input is accepted, the plan is printed, and decides the exit code.
+  claim after folder.read_portfolio(_) returned _ {
+    any print_and_flag(_, _) returned code { result == code }
+  }
+
+  claim if folder.read_portfolio failed _ {
+    result == exit_bad_input and print_and_flag never called
+  }
+
   options = cli.read<Options>("powerplan") catch e { return cli.report(e) }
   portfolio = folder.read_portfolio(options.folder.path()) catch e {
     return complain(exit_bad_input, e.message)
