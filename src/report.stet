@@ -53,9 +53,15 @@ fn order_rows(list: [Order]) -> List<List<Text>> {
   for order in list { rows.push(order_row(order)) }
 
   energy = list.sum(order => order.energy())
-  cost = list.sum(order => order.cost())
-  rows.push(["Total", "", "", "", amount(energy), "", amount(cost)])
+  cents = list.sum(order => i128(order.cost().units))
+  rows.push(["Total", "", "", "", amount(energy), "", euros(cents)])
   rows
+}
+
+// One order's cost fits in a Eur, but the total of many years may not.
+fn euros(cents: i128) -> Text {
+  (sign, size) = if cents < 0 { ("-", -cents) } else { ("", cents) }
+  "{sign}{size / 100}.{Int(size % 100).zero_pad(2)}".with_commas()
 }
 
 fn order_row(order: Order) -> List<Text> {

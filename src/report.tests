@@ -1,6 +1,6 @@
 import ./fixtures { block, portfolio_of, product, weekday_peak }
 import ./search { Goals }
-import ./units { Mw, Power }
+import ./units { Eur, Mw, Power }
 
 test "the summary has the orders, the months and the flags" {
   var given =
@@ -56,4 +56,17 @@ test "the largest amounts that can be read don't overflow" {
   for edit month in given.months { month.limits = coverage.Limits { min: 1000, max: 1000 } }
   expect summary(Plan(given, Goals { keep_limits: true }), given)
     .contains(" 8,784,000,000,000,000.00\n")
+}
+
+test "nor does the total cost of eleven such years" {
+  var given = portfolio_of("2030-01", "2040-12", _ => 1_000_000)
+  given.definitions.base_lot = 1_000_000
+  for year in 2030..=2040 { given.prices[product("base {year}")] = 100_000 }
+  for edit month in given.months { month.limits = coverage.Limits { min: 1000, max: 1000 } }
+  expect summary(Plan(given, Goals { keep_limits: true }), given)
+    .contains(" 96,432,000,000,000,000.00\n")
+}
+
+test "a total is written like any other cost" (cost: Eur) {
+  expect euros(cost.units) == amount(cost)
 }
