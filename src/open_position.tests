@@ -1,4 +1,5 @@
 import ./balance { MonthBalance, Totals }
+import ./coverage { Limit }
 import ./fixtures { block, portfolio_of }
 import ./units { Power }
 
@@ -37,4 +38,14 @@ test "more than is useful adds mismatch" (pattern: [Small; 5], bought: Small, ot
   (base, peak) = (position.most_useful(:base), position.most_useful(:peak))
   expect mismatch_by_hour(given, base + 0.001, other) > mismatch_by_hour(given, base, other)
   expect mismatch_by_hour(given, other, peak + 0.001) > mismatch_by_hour(given, other, peak)
+}
+
+test "what's enough for the lower limit is just enough" (pattern: [Small; 5], min: Limit) {
+  var given = october(pattern, bought: 0.5)
+  given.months[0].limits = Limits { min, max: 1000 }
+  position = OpenPosition(given.months[0], given)
+  (base, peak) = (position.enough_for_limit(:base), position.enough_for_limit(:peak))
+  expect balanced(given, base, 0).status() != :under and balanced(given, 0, peak).status() != :under
+  expect base == 0 or balanced(given, base - 0.001, 0).status() == :under
+  expect peak == 0 or balanced(given, 0, peak - 0.001).status() == :under
 }

@@ -70,6 +70,13 @@ test "keeping the limits may take more than the best fit would" {
   expect planned(given, Goals { keep_limits: true }) == ["9 base 2028-02"]  // 90% of a mean of 10
 }
 
+test "one more lot is bought if a lower limit is missed by a kilowatt-hour" {
+  var given = portfolio_of("2028-02", "2028-02", hour => if hour.start == 12 { 171 } else { 3 })
+  given.months[0].demand[0].power = 3.001
+  given.prices[product("base 2028-02")] = 80
+  expect planned(given, Goals { keep_limits: true }) == ["10 base 2028-02"]
+}
+
 test "a long search is foreseen, and one shape alone is quick" {
   var given = portfolio_of("2028-02", "2028-02", _ => 50_000)
   expect may_take_minutes(with_all_prices(given), Goals {})
