@@ -79,7 +79,12 @@ pub fn read_portfolio(folder: Path) -> Portfolio {
   all_limits = market.read_limits(limits_sheet)
 
   var months = List<MonthForecast>()
-  for (month, demand) in forecast.read_forecast(open(folder, "forecast.csv"), changes) {
+  read_months = forecast.read_forecast(open(folder, "forecast.csv"), changes)
+  for at, (month, demand) in read_months {
+    // The prover doesn't always find these two by itself.
+    invariant months.map(given => (given.month, given.demand)) == read_months[..at]
+    invariant every given in months { market.limits_for(given.month, all_limits) == given.limits }
+
     // A month with no limits could never be flagged.
     limits = market.limits_for(month, all_limits)
       else fail limits_sheet.problem("there are no limits for {month}")
