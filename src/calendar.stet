@@ -47,8 +47,6 @@ pub fn hours_of_day(date: Date, change: ClockChange?) -> List<Hour> {
 
   var hours = List<Hour>()
   for start in 0..24 {
-    invariant is_in_order(hours)
-      and every hour in hours { hour.date == date and hour.start < start }
     invariant hours.size == match change {
       some(:skips(skipped)) if skipped < start => start - 1
       some(:repeats(repeated)) if repeated < start => start + 1

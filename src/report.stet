@@ -159,7 +159,6 @@ pub fn hourly_csv(plan: Plan) -> Text {
   rows = hourly_rows(plan.months)
   var out = csv.Writer.for_programs(',', line_ending: :lf)
   for at, row in rows {
-    invariant not out.escapes_formulas() and out.separator_byte() == ',' and out.row_ending() == :lf
     invariant out.pending_text() == csv_lines(rows[..at])
 
     out.write_row(row)

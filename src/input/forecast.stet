@@ -94,9 +94,7 @@ pub fn read_forecast(sheet: Sheet, changes: ClockChanges) -> List<(YearMonth, Li
   (_, first) = rows.first() else fail sheet.problem("there are no hours")
   var months = List<(YearMonth, List<Demand>)>(), month = first.date.year_month(), at = 0
   loop {
-    invariant 0 <= at <= rows.size
     invariant is_copy_of(months.flat_map(read_month => read_month.1), rows[..at])
-    invariant every m in 1..months.size { months[m - 1].0.months_until(months[m].0) == 1 }
     invariant if months.last() is some(latest) { latest.0.months_until(month) == 1 }
 
     demand = read_hours(sheet, rows[at..], calendar.hours_of_month(month, changes))

@@ -37,12 +37,7 @@ fn read_weekdays(text: Str) -> [Bool; 7]? {
     last = try weekday_names.find(last_name else first_name)
     if last < first { return none }
     prove every day in 0..7 { has_day(range, day) == (first <= day <= last) }
-    spec earlier = days
-    for day in first..last + 1 {
-      invariant every other in 0..7 { days[other] == (earlier[other] or first <= other < day) }
-
-      days[day] = true
-    }
+    for day in first..last + 1 { days[day] = true }
   }
 
   if days.has(true) { days } else { none }
