@@ -25,7 +25,10 @@ pub spec fn hours_delivered(product: Product, portfolio: Portfolio) -> Int {
 
 pub spec fn is_on_offer(offer: Offer, portfolio: Portfolio) -> Bool {
   portfolio.prices.get(offer.product) == offer.price
-    and offer.lot == portfolio.definitions.lot(offer.product.shape)
+    and offer.lot == match offer.product.shape {
+      :base => portfolio.definitions.base_lot
+      :peak => portfolio.definitions.peak_lot
+    }
     and portfolio.has_forecast_for(offer.product.period)
     and offer.hours == hours_delivered(offer.product, portfolio)
 }
