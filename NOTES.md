@@ -28,7 +28,9 @@
 - Limits are compared with exact energy. A flagged month's percentage is rounded away from the limit
   that it breaks, and any other to the nearest.
 - A month with no demand shows its cover as n/a, and is flagged if anything is bought for it.
-- Each order's cost is rounded to the cent, and the total adds up the rounded costs.
+- Each order's cost is rounded to the cent, with half a cent going away from zero, and the total
+  adds up the rounded costs. Lists are compared by their exact cost, before any rounding.
 - A second row for the same block definition, price, limit or clock change is refused.
+- A header that has the same name twice is refused, even if that column isn't used.
 - The clock changes are taken as given. If both they and the forecast leave one out, that day has 24
   hours.

@@ -52,20 +52,37 @@ It warns before a search that may take minutes.
 ## What's proved, and what's tested
 
 Proved, for every run that finishes:
-- A month has each of its hours once, apart from a skipped hour (never) and a repeated one (twice).
-  A block delivers in exactly the hours of its period, and a peak block only in the peak ones.
-- Each month of a forecast that's accepted has exactly those hours.
-- In every hour, existing purchases plus the listed orders plus the remainder equal the forecast.
-  A month's totals are the sums of its hours, and a surplus never cancels a shortage.
-- A month's row is marked UNDER or OVER exactly when it's outside the limits that were found for it,
-  and printing a plan with such a month never gives exit code 0.
-- An order's power is a whole number of lots.
+- **Hours.** A month has each of its hours once and in order, apart from a skipped hour (never) and
+  a repeated one (twice). A block delivers in exactly the hours of its period, and a peak block only
+  in the peak ones.
+- **The forecast.** One that's accepted is whole months that follow each other, with exactly those
+  hours. Every row is used once, with its own hour and amount, and nothing is filled in.
+- **The other files.** The plan's purchases, prices, lot sizes, peak days and hours, and clock
+  changes are those in the rows of their files, with none lost or added.
+- **The balance.** In every hour, existing purchases plus the listed orders plus the remainder equal
+  the forecast. A month's totals are the sums of its hours, and a surplus never cancels a shortage.
+- **Flags.** A month's limits are its own in limits.csv, or else its quarter's, or else its year's.
+  Its row is marked UNDER exactly when it's below them, and OVER exactly when it's above. Such a
+  month always gets a warning, and never exit code 0.
+- **Orders.** An order's power is a whole number of lots. Its MWh are that power times its hours,
+  and its cost is within half a cent of its price times its MWh.
+- **The output.** Once the input is accepted, the plan for that folder and those options is printed
+  in full, or else the exit code is 3. The summary's tables have a row for each order and each
+  month, and a month's row has its name, shortage and surplus. `--hourly` has a line for each hour.
 
-Checked on every run: each order has its product's listed price and lot size, and delivers only in
-months that have a forecast.
+Checked on every run: each order has its product's listed price and lot size, delivers only in
+months that have a forecast, and has as many hours as its block delivers in. It's proved to follow
+that an order's MWh are what it delivers hour by hour, and that the orders' MWh add up to the
+months' proposed energy.
 
 Only tested:
-- That the plan is the best one. The search is exact by design, and is compared with trying every
-  order list in about 1,300 small cases.
-- Reading the files, finding each month's limits, the order of the hours, costs, and the printed
-  text. test/audit.py works out a year's hours, totals and flags again from the printed order list.
+- That the plan is the best one. The search is exact by design. It's compared with trying every
+  order list in about 2,200 cases of up to five products and three lots of demand, and with a plain
+  search in 240 cases of up to all the products and 20 lots (6 with `--keep-limits`). Both have
+  forecasts that cross a year's end, and limits that differ by month or rule out 100%. No test shows
+  that the plan for a larger load is the best.
+- What comes before the proofs: finding a file in the folder, splitting it into rows, and reading
+  the dates, periods, numbers and names in its cells. So is that valid input is accepted.
+- What comes after them: the other cells of each row, the total rows, the mismatch line, the
+  warnings' words, and how numbers and tables are written. test/audit.py works out the figures in
+  the summary and in `--hourly` again, from the files and the lots that were ordered.
