@@ -36,6 +36,8 @@ fn read_weekdays(text: Str) -> [Bool; 7]? {
     first = try weekday_names.find(first_name)
     last = try weekday_names.find(last_name else first_name)
     if last < first { return none }
+
+    // The names are all different, so the range has just the days from the first to the last.
     prove every day in 0..7 { has_day(range, day) == (first <= day <= last) }
     for day in first..last + 1 { days[day] = true }
   }
