@@ -1,0 +1,163 @@
+#!/usr/bin/env python3
+"""Compares the built program's plans with a model, for loads too large for the tests in src/."""
+import calendar
+import collections
+import functools
+import os
+import pathlib
+import random
+import subprocess
+import sys
+
+# Power is in kW, and prices are in cents. A rank is flagged months, mismatch, orders and cost.
+SHAPES = ["base", "peak"]
+QUARTERS = {
+    f"2028-Q{quarter + 1}": [f"2028-{3 * quarter + month:02}" for month in (1, 2, 3)]
+    for quarter in range(4)
+}
+PARTS = {"2028": list(QUARTERS), **QUARTERS}
+
+
+def months_in(period):
+    if period not in PARTS:
+        return [period]
+    return [month for part in PARTS[period] for month in months_in(part)]
+
+
+def plus(*ranks):
+    return tuple(map(sum, zip(*ranks)))
+
+
+def write(name, *lines):
+    pathlib.Path(f"in/{name}.csv").write_text("\n".join(lines) + "\n")
+
+
+def hours_of(month):
+    number = int(month[5:])
+    for day in range(1, calendar.monthrange(2028, number)[1] + 1):
+        for hour in range(24):
+            is_peak = calendar.weekday(2028, number, day) < 5 and 8 <= hour < 20
+            times = {(3, 26, 2): 0, (10, 29, 2): 2}.get((number, day, hour), 1)
+            yield from [(f"{month}-{day:02},{hour:02}:00", is_peak)] * times
+
+
+class Case:
+    def __init__(self, seed, top_mw, keep_limits):
+        rng = random.Random(seed)
+        self.keep_limits, self.min_gain_mwh = keep_limits, [0, 0, 50, 2000][seed % 4]
+        self.lot = dict(zip(SHAPES, rng.choice([(1000, 1000), (1000, 2500), (1300, 1000)])))
+        self.existing = rng.randrange(100 * top_mw)
+
+        # No lower limit is above 100%, and peak has over 30% of each month's hours.
+        self.most = {
+            "base": 1000 * top_mw // self.lot["base"] + 2,
+            "peak": (3400 if keep_limits else 1000) * top_mw // self.lot["peak"] + 2,
+        }
+
+        share = rng.choice([0.3, 0.6, 1])
+        self.prices = {
+            (shape, period): rng.choice([-500, 7000, 8000, 8001])
+            for shape in SHAPES
+            for period in [*PARTS, *months_in("2028")]
+            if rng.random() < share
+        }
+
+        self.rows, self.demand, self.limits = [], {}, {}
+        for month in months_in("2028"):
+            self.limits[month] = rng.choice([(90, 110), (99, 101), (100, 120), (50, 85)])
+            self.demand[month] = collections.Counter()
+            levels = {
+                is_peak: [rng.randrange(low * top_mw, high * top_mw) for _ in range(9)]
+                for is_peak, low, high in [(False, 300, 800), (True, 500, 1000)]
+            }
+            for name, is_peak in hours_of(month):
+                kw = rng.choice(levels[is_peak])
+                self.demand[month][is_peak, kw] += 1
+                self.rows.append(f"{name},{kw / 1000}")
+
+    def planned_lots(self):
+        os.makedirs("in", exist_ok=True)
+        write("forecast", "date,hour,mw", *self.rows)
+        write("clock-changes", "date,from,to", "2028-03-26,02:00,03:00", "2028-10-29,03:00,02:00")
+        base = f"base,Mon-Sun,00:00-24:00,{self.lot['base'] / 1000}"
+        peak = f"peak,Mon-Fri,08:00-20:00,{self.lot['peak'] / 1000}"
+        write("blocks", "block,days,hours,lot_mw", base, peak)
+        prices = [f"{shape},{period},{cents / 100}" for (shape, period), cents in self.prices.items()]
+        write("prices", "block,period,eur_per_mwh", *prices)
+        write("purchases", "block,period,mw", f"base,2028,{self.existing / 1000}")
+        limits = [f"{month},{low},{high}" for month, (low, high) in self.limits.items()]
+        write("limits", "period,min_percent,max_percent", *limits)
+
+        options = ["--min-gain", str(self.min_gain_mwh)] + ["--keep-limits"] * self.keep_limits
+        run = subprocess.run([os.environ["PROGRAM"], "in", *options], capture_output=True, text=True)
+        assert run.returncode in (0, 1), run.stderr
+        rows = [line.split() for line in run.stdout.splitlines() if line[:4] in SHAPES]
+        return {(shape, period): int(lots.replace(",", "")) for shape, period, lots, *_ in rows}
+
+    def fit(self, month, base, peak):
+        mismatch = bought = forecast = 0
+        for (is_peak, kw), hours in self.demand[month].items():
+            supply = self.existing + base * self.lot["base"] + is_peak * peak * self.lot["peak"]
+            mismatch += abs(kw - supply) * hours
+            bought += supply * hours
+            forecast += kw * hours
+        low, high = self.limits[month]
+        is_flagged = not low * forecast <= 100 * bought <= high * forecast
+        return (int(self.keep_limits and is_flagged), mismatch, 0, 0)
+
+    @functools.cache
+    def lot_cost(self, shape, period):
+        hours = sum(
+            count
+            for month in months_in(period)
+            for (is_peak, _), count in self.demand[month].items()
+            if is_peak or shape == "base"
+        )
+        return self.lot[shape] * hours * self.prices[shape, period]
+
+    def order(self, shape, period, lots):
+        return (0, 1000 * self.min_gain_mwh, 1, lots * self.lot_cost(shape, period))
+
+    def rank_of(self, ordered):
+        ranks = [self.order(*product, lots) for product, lots in ordered.items()]
+        for month in months_in("2028"):
+            held = dict.fromkeys(SHAPES, 0)
+            for (shape, period), lots in ordered.items():
+                held[shape] += lots * (month in months_in(period))
+            ranks.append(self.fit(month, held["base"], held["peak"]))
+        return plus(*ranks)
+
+    def with_order(self, ranks, shape, period):
+        """Takes the rank for each holding, and lets one more order raise it to any larger one."""
+        if (shape, period) not in self.prices:
+            return ranks
+        best, from_zero = list(ranks), None
+        for held in reversed(range(len(ranks) - 1)):
+            reached = plus(ranks[held + 1], self.order(shape, period, held + 1))
+            from_zero = min(reached, from_zero or reached)
+            already_paid = (0, 0, 0, -held * self.lot_cost(shape, period))
+            best[held] = min(ranks[held], plus(from_zero, already_paid))
+        return best
+
+    def best_ranks(self, period):
+        """Returns a period's best rank for each number of base and peak lots held around it."""
+        bases, peaks = (range(self.most[shape] + 1) for shape in SHAPES)
+        if period in PARTS:
+            parts = [self.best_ranks(part) for part in PARTS[period]]
+            table = [[plus(*(part[b][p] for part in parts)) for p in peaks] for b in bases]
+        else:
+            table = [[self.fit(period, b, p) for p in peaks] for b in bases]
+        table = [self.with_order(row, "peak", period) for row in table]
+        return list(zip(*(self.with_order(column, "base", period) for column in zip(*table))))
+
+
+def check(seed, top_mw, keep_limits):
+    case = Case(seed, top_mw, keep_limits)
+    ours, best = case.rank_of(case.planned_lots()), case.best_ranks("2028")[0][0]
+    assert ours == best, (seed, top_mw, keep_limits, ours, best)
+
+
+# An argument sets how many cases of each kind there are.
+for seed in range(int(sys.argv[1]) if len(sys.argv) > 1 else 4):
+    check(seed, top_mw=100, keep_limits=False)
+    check(seed, top_mw=50, keep_limits=True)
