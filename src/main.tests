@@ -108,6 +108,21 @@ test "a column that isn't used may be in another encoding" with scenarios {
   })
 }
 
+test "a column that isn't used may have any heading" with scenarios {
+  with_october(() => {
+    expected = run_command("in")
+    write_file(
+      "in/purchases.csv",
+      each(
+        "block,period,mw,note,note\nbase,2028,6,a,b",
+        "block,period,mw,seller; broker\nbase,2028,6,a",
+        "\"Deal\nNr\";block;period;mw\n1;base;2028;6,0",
+      ),
+    )
+    expect run_command("in") == expected
+  })
+}
+
 test "lost output has its own exit code" with scenarios {
   with_october(() => {
     process = start_command("in")
