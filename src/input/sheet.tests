@@ -33,3 +33,45 @@ test "an empty file isn't taken for an empty list" {
   expect refusal("") == "a.csv: the header has no column mw"
   expect powers("mw,note\n").is_empty()
 }
+
+const odd_cells: List<Text> = [
+  "",
+  " ",
+  "x",
+  "X",
+  "x;y",
+  "x,y",
+  "x\ny",
+  "\r\n",
+  "\"",
+  "1 x",
+  "x;note",
+  "x,note",
+  "\u{fffd}",
+]
+
+// It's only quoted if it has to be, as a spreadsheet does it.
+fn cell_text(cell: Str, separator: Str) -> Text {
+  is_plain = not [separator, "\"", "\n"].any(special => cell.contains(special))
+  if is_plain { cell } else { "\"{cell.replace("\"", "\"\"")}\"" }
+}
+
+data OtherColumn { place: u8, heading: u8, cell: u8 }
+
+test "other columns change no row, whatever they hold" (others: List<OtherColumn>) {
+  (separator, number) = each((",", "1.5"), (";", "1,5"))
+  var header: List<Text> = ["MW", " note"], row: List<Text> = [number, "x"]
+  for other in others {
+    at = Int(other.place) % (header.size + 1)
+    header.insert(at, cell_text(odd_cells[Int(other.heading) % odd_cells.size], separator))
+    row.insert(at, cell_text(odd_cells[Int(other.cell) % odd_cells.size], separator))
+  }
+
+  top = "{each("", "\u{feff}", "\u{feff}\r\n")}{header.join(separator)}\n"
+  expect powers(top + row.join(separator)) == [(top.count("\n") + 1, 1.5)]
+}
+
+test "a column that's used can't be there twice" {
+  expect refusal("mw,note,{each("mw", " MW", "Note")}\n1,x,2")
+    == "a.csv: line 1: two columns have the same name"
+}
