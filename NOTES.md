@@ -31,6 +31,6 @@
 - Each order's cost is rounded to the cent, with half a cent going away from zero, and the total
   adds up the rounded costs. Lists are compared by their exact cost, before any rounding.
 - A second row for the same block definition, price, limit or clock change is refused.
-- A header that has the same name twice is refused, even if that column isn't used.
+- A header that has a needed column twice is refused.
 - The clock changes are taken as given. If both they and the forecast leave one out, that day has 24
   hours.

@@ -43,7 +43,8 @@ example), 2 for bad input and 3 if output was lost. Flags also go to standard er
   plus proposed energy as a share of the forecast, and include both ends.
 - Power is 0 to 1,000,000 MW, with up to three decimals. Prices are within ±100,000, and limits are
   0 to 1,000%, both with up to two.
-- If a file's header has semicolons, its numbers have decimal commas. Other columns are ignored.
+- If semicolons separate a file's columns, its numbers have decimal commas. Other columns are
+  ignored.
 
 Time grows with the square of the load in lots. A year at 1,000 lots takes about 0.4 s, at 5,000
 about 8 s, and at 15,000 about a minute and 35 MB. `--keep-limits` takes about three times as long.

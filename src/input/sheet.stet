@@ -10,10 +10,42 @@ pub fn Sheet.problem_at(self, line: Int, message: Str) -> BadInput {
   @problem("line {line}: {message}")
 }
 
+fn column_name(heading: Str) -> Text { heading.trim().lower_ascii() }
+
+// Counts those of `columns` that the header has if it's split at `separator`, or returns -1 if
+// that leaves a quote out of place.
+fn Sheet.header_fit(self, columns: [Text], separator: csv.Separator) -> Int {
+  var header = csv.reader(@text, separator)
+  _ = header.next() catch _ { return -1 }
+  columns.count(column => header.row.map(column_name).has(column))
+}
+
+// Checks that the header has all of `columns`. Any other heading gets a number in front, since
+// csv's reader refuses one that's repeated.
+fn Sheet.text_for(self, columns: [Text], separator: csv.Separator) -> Text {
+  var header = csv.reader(@text, separator)
+  _ = header.next()
+  names = header.row.map(column_name)
+  for column in columns {
+    if not names.has(column) { fail @problem("the header has no column {column}") }
+  }
+
+  var changes = List<csv.Change>()
+  for at, heading in header.row {
+    if not columns.has(names[at]) { changes.push(:set(header.row_number, at, "{at} {heading}")) }
+  }
+
+  csv.with_changes(@text, csv.Writer.for_programs(separator), changes) catch csv.MissingRow(_) {
+    panic("the header was just read")
+  }
+}
+
 // Returns each row with its line number. A German spreadsheet writes semicolons and decimal commas.
 // The header decides both, so that 1.500 is never guessed to be one number or the other.
 pub fn Sheet.rows<T: csv.Csv + Owned>(self) -> List<(Int, T)> {
-  is_german = @text.trim_start().cut('\n').0.has(';')
+  columns = csv.column_names<T>()
+  is_german = @header_fit(columns, ';') >= @header_fit(columns, ',')
+  separator: csv.Separator = if is_german { ';' } else { ',' }
   options = csv.RecordOptions {
     trim_cells: true,
     decimal_mark: if is_german { :comma } else { :point },
@@ -21,12 +53,9 @@ pub fn Sheet.rows<T: csv.Csv + Owned>(self) -> List<(Int, T)> {
 
   var rows = List<(Int, T)>()
   {
-    var reader = csv.named_reader(@text, if is_german { ';' } else { ',' })
-    reader.rename_columns(name => name.trim().lower_ascii())
-    for column in csv.column_names<T>() {
-      if not reader.names.has(column) { fail @problem("the header has no column {column}") }
-    }
-
+    text = @text_for(columns, separator)
+    var reader = csv.named_reader(text, separator)
+    reader.rename_columns(column_name)
     while reader.next() {
       if reader.row.all(cell => cell.is_blank()) { continue }
       rows.push((reader.line, reader.decode<T>(options)))

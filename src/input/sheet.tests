@@ -75,3 +75,8 @@ test "a column that's used can't be there twice" {
   expect refusal("mw,note,{each("mw", " MW", "Note")}\n1,x,2")
     == "a.csv: line 1: two columns have the same name"
 }
+
+test "wrong headings are reported as such, in either dialect" {
+  text = each("\"Last\";\"Notiz\"\n1,5;x", "Last;Notiz\n1,5;\"x\"", "\"Load\",\"Notes\"\n1.5,x")
+  expect refusal(text) == "a.csv: the header has no column mw"
+}
