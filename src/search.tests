@@ -84,3 +84,12 @@ test "a long search is foreseen, and one shape alone is quick" {
   expect not may_take_minutes(given, Goals {})
   expect planned(given) == ["50000 base 2028-02"]
 }
+
+// This search takes over a minute.
+test "a long search is foreseen when all the products are on offer" {
+  var given =
+    portfolio_of("2028-01", "2028-12", hour => if weekday_peak().has(hour) { 1700 } else { 1300 })
+  given.definitions.base_lot = 0.1
+  given.definitions.peak_lot = 0.1
+  expect may_take_minutes(with_all_prices(given), Goals {})
+}
