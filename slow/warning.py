@@ -1,0 +1,74 @@
+#!/usr/bin/env python3
+"""Raises the load in several markets until the program warns, and times each run before that.
+
+It takes a few minutes. Run it as `slow/warning.py tmp/main` after changing the search.
+"""
+import pathlib
+import random
+import shutil
+import subprocess
+import sys
+import tempfile
+import time
+
+EXAMPLE = pathlib.Path(__file__).resolve().parent.parent / "example"
+YEAR = ["2028"]
+QUARTERS = [f"2028-Q{quarter}" for quarter in range(1, 5)]
+MONTHS = [f"2028-{month:02}" for month in range(1, 13)]
+ALL = YEAR + QUARTERS + MONTHS
+
+# The periods that have prices, the lot sizes of the shapes that do, a first load and any options.
+MARKETS = {
+    "all products": (ALL, {"base": 0.1, "peak": 0.1}, 200, []),
+    "all products, keeping limits": (ALL, {"base": 1, "peak": 1}, 1000, ["--keep-limits"]),
+    "the year alone": (YEAR, {"base": 1, "peak": 1}, 4000, []),
+    "the year alone, keeping limits": (YEAR, {"base": 1, "peak": 1}, 2000, ["--keep-limits"]),
+    "no year": (QUARTERS + MONTHS, {"base": 1, "peak": 1}, 2000, []),
+    "base alone": (ALL, {"base": 0.001}, 3000, []),
+    "unlike lots": (ALL, {"base": 0.001, "peak": 5}, 150, []),
+}
+
+
+def write_market(folder, periods, lots, usual_mw):
+    shutil.copytree(EXAMPLE, folder, dirs_exist_ok=True)
+    with open(folder / "forecast.csv", "w") as file:
+        make = [sys.executable, EXAMPLE / "make_forecast.py", str(usual_mw)]
+        subprocess.run(make, stdout=file, check=True)
+    (folder / "blocks.csv").write_text(
+        "block,days,hours,lot_mw\n"
+        f"base,Mon-Sun,00:00-24:00,{lots['base']}\n"
+        f"peak,Mon-Fri,08:00-20:00,{lots.get('peak', 1)}\n"
+    )
+    rng = random.Random(1)
+    rows = [f"{shape},{period},{rng.randrange(60, 120)}\n" for shape in lots for period in periods]
+    (folder / "prices.csv").write_text("block,period,eur_per_mwh\n" + "".join(rows))
+
+
+def seconds_unwarned(folder, options):
+    """Returns None if the program warns, which it does before it searches."""
+    command, start = [sys.argv[1], folder, *options], time.monotonic()
+    with subprocess.Popen(command, stdout=subprocess.DEVNULL, stderr=subprocess.PIPE) as run:
+        if b"minutes" in run.stderr.readline():
+            run.kill()
+            return None
+        assert run.wait() in (0, 1)
+    return time.monotonic() - start
+
+
+failed = []
+for name, (periods, lots, usual_mw, options) in MARKETS.items():
+    longest = 0
+    with tempfile.TemporaryDirectory() as folder:
+        while longest <= 60:
+            write_market(pathlib.Path(folder), periods, lots, usual_mw)
+            seconds = seconds_unwarned(folder, options)
+            if seconds is None:
+                break
+            longest, usual_mw = seconds, usual_mw * 1.25
+
+    # A warning about a search of a few seconds would soon be ignored.
+    print(f"{name}: up to {longest:.0f} s with no warning", flush=True)
+    if not 5 <= longest <= 60:
+        failed.append(name)
+
+assert not failed, failed
