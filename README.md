@@ -46,9 +46,10 @@ example), 2 for bad input and 3 if output was lost. Flags also go to standard er
 - If semicolons separate a file's columns, its numbers have decimal commas. Other columns are
   ignored.
 
-Time grows with the square of the load in lots. A year at 1,000 lots takes about 0.4 s, at 5,000
-about 8 s, and at 15,000 about a minute and 35 MB. `--keep-limits` takes about three times as long.
-It warns before a search that may take minutes.
+Time grows with the square of the load in lots. With all 34 products on offer, a year at 1,000 lots
+takes about 1 s, at 5,000 about 20 s, and at 13,000 nearly three minutes and 30 MB. Fewer products
+are quicker, and `--keep-limits` takes about three times as long. It warns before a search that may
+take minutes, which `slow/warning.py tmp/main` checks against the clock.
 
 ## What's proved, and what's tested
 

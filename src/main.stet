@@ -82,7 +82,7 @@ fn main() -> u8 {
 
   goals = Goals { keep_limits: options.keep_limits, min_gain: options.min_gain }
   if search.may_take_minutes(portfolio, goals) {
-    Log.line("powerplan: so many lots will take minutes or more. Is the forecast in MW, not kW?")
+    Log.line("powerplan: so many lots may take minutes or more. Is the forecast in MW, not kW?")
   }
 
   plan = Plan(portfolio, goals)

@@ -203,9 +203,26 @@ pub fn best_orders(portfolio: Portfolio, goals: Goals) -> List<Order> {
   list
 }
 
-const holdings_per_minute = 300_000_000  // Roughly, as measured on one core.
+// The search's work is counted in steps, each of which scores one holding in one month. These
+// figures are rough, and slow/warning.py checks them against the clock.
+const steps_per_offer = 2
+const steps_to_begin_row = 25
+const steps_in_half_minute = 4_000_000_000
+
+fn Node.steps_per_row(self, row_size: Int) -> Int {
+  offers = [@base, @peak].count(choice => choice is not none)
+  inside = match @content {
+    :month(_, _) => steps_to_begin_row + row_size
+    :parts(parts) => parts.sum(part => part.steps_per_row(row_size))
+  }
+
+  inside + steps_per_offer * offers * row_size
+}
 
 pub fn may_take_minutes(portfolio: Portfolio, goals: Goals) -> Bool {
-  sizes = years_of(portfolio, goals).map(year => year.most_useful)
-  sizes.sum(most => i128(most.base + 1) * (most.peak + 1)) > holdings_per_minute
+  steps = years_of(portfolio, goals).sum(year => {
+    i128(year.most_useful.base + 1) * year.steps_per_row(year.most_useful.peak + 1)
+  })
+
+  steps > steps_in_half_minute
 }
