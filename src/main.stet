@@ -23,6 +23,8 @@ data Options {
 Options is cli.Cli { folder as "FOLDER", min_gain as "--min-gain MWH" }
 
 fn complain(exit_code: u8, message: Str) -> u8 {
+  claim any io.report(_, line) returned _ { line == "powerplan: {system.unquoted_line(message)}" }
+
   io.report(exit_code, "powerplan: {system.unquoted_line(message)}")
 }
 
@@ -65,6 +67,9 @@ fn main() -> u8 {
       }
     }
   }
+
+  // A valid command line always has its folder read.
+  claim after cli.read<Options>(_, _, _, _, _) returned _ { folder.read_portfolio called }
 
   // Once the input is accepted, the plan is printed, and decides the exit code.
   claim after folder.read_portfolio(_) returned _ {
