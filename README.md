@@ -16,7 +16,8 @@ surplus). Ties go to the fewest orders, and then to the lowest cost.
     tmp/main example --hourly > tmp/hours.csv
 
 - `--keep-limits` first has as few months outside their limits as it can, even at more mismatch.
-- `--min-gain MWH` only adds an order if it removes more than that much mismatch.
+- `--min-gain MWH` only adds an order if it removes more than that much mismatch, or if
+  `--keep-limits` needs it.
 - `--hourly` prints each hour's balance as CSV in place of the summary. A positive remainder is a
   shortage.
 
@@ -54,9 +55,9 @@ take minutes, which `slow/warning.py tmp/main` checks against the clock.
 ## What's proved, and what's tested
 
 Proved, for every run that finishes:
-- **Hours.** A month has each of its hours once and in order, apart from a skipped hour (never) and
-  a repeated one (twice). A block delivers in exactly the hours of its period, and a peak block only
-  in the peak ones.
+- **Hours.** A month has each of its hours once and in order, apart from one that clock-changes.csv
+  skips (never) or repeats (twice). A block delivers in exactly the hours of its period, and a peak
+  block only in the peak ones.
 - **The forecast.** One that's accepted is whole months that follow each other, with exactly those
   hours. Every row is used once, with its own hour and amount, and nothing is filled in.
 - **The other files.** The plan's purchases, prices, lot sizes, peak days and hours, and clock
@@ -81,8 +82,9 @@ Only tested:
 - That the plan is the best one. The search is exact by design. It's compared with trying every
   order list in about 2,200 cases of up to five products and three lots of demand, and with a plain
   search in 240 cases of up to all the products and 20 lots (6 with `--keep-limits`). Both have
-  forecasts that cross a year's end, and limits that differ by month or rule out 100%. No test shows
-  that the plan for a larger load is the best.
+  forecasts that cross a year's end, and limits that differ by month or rule out 100%. test/best.py
+  adds eight years of up to 100 lots (50 with `--keep-limits`). No test shows that the plan for a
+  larger load is the best.
 - What comes before the proofs: finding a file in the folder, splitting it into rows, and reading
   the dates, periods, numbers and names in its cells. So is that valid input is accepted.
 - What comes after them: the other cells of each row, the total rows, the mismatch line, the
