@@ -10,21 +10,8 @@
   given. If both they and the forecast leave one out, as with last year's file and a forecast in
   UTC, that day has 24 hours and nothing is said. Base blocks are then an hour out, and peak falls
   in the wrong hours. Checking would build today's summer time law into the program.
-- **Do coverage limits bind the plan, or only flag it?** The spec asks for the least mismatch, and
-  for a flag. So by default limits only flag, and `--keep-limits` puts them before mismatch.
 - **Should `--keep-limits` weigh how far a month is outside?** It only counts the months. So to
   bring one within its limits, it may take two that were close to theirs to about 200% cover.
-- **When is a trade needless?** Here, when a plan with fewer orders leaves no more mismatch. So an
-  order that gains very little is still proposed, unless `--min-gain` asks for more. For the
-  example's load with all products on offer, 23 orders leave only 0.4% less mismatch than 16.
-- **May the plan sell?** The spec only speaks of buying, so it never sells, and an existing purchase
-  can't be negative. What's already overbought shows as surplus.
-- **Are public holidays peak days?** Here they are, if they fall on a peak weekday, as for German
-  power futures.
-- **Will a load be over about 10,000 lots,** such as 1,000 MW in lots of 0.1 MW? The exact search
-  then takes minutes for each year. A quicker one would need a new design, or give up being exact.
-- **May an input file be a link that leads out of the folder,** say to a shared price list? It's
-  refused, so that a folder from someone else can't make the program read other files.
 
 ## Rules that must always hold
 1. A block delivers in exactly its defined hours, including on days with 23 or 25 of them.
@@ -35,10 +22,20 @@
 5. No other order list follows my forecast more closely, unless I asked for something else first.
 6. No order is needless: no shorter list does as well, and no list as short and as good is cheaper.
 7. A forecast with a missing or an extra hour is refused, and never shifted or filled in.
+8. I'm always told of a purchase or limit wholly outside my forecast, and of a March or October with
+   no clock change.
+9. `--keep-limits` never leaves a month further outside its limits than it would be without the
+   option.
 
 ## Other rules
 - Mismatch is each hour's shortage or surplus, added up in MWh. The two weigh the same, and don't
   cancel each other.
+- Coverage limits only flag a month, unless `--keep-limits` is given.
+- An order that gains very little is still proposed, unless `--min-gain` forbids it.
+- The plan never sells, and an existing purchase can't be negative. What's already overbought shows
+  as surplus.
+- A public holiday is a peak day if it falls on a peak weekday.
+- The search is exact however large the load, and however long that takes.
 - An existing purchase needn't be whole lots. It counts in the months that have a forecast.
 - Limits are compared with exact energy. A flagged month's percentage is rounded away from the limit
   that it breaks, and any other to the nearest.
@@ -47,3 +44,4 @@
   adds up the rounded costs. Lists are compared by their exact cost, before any rounding.
 - A second row for the same block definition, price, limit or clock change is refused.
 - A header that has a needed column twice is refused.
+- An input file that's a link leading out of the folder is refused.
