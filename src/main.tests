@@ -1,5 +1,7 @@
 // These tests run the real main on a simulated machine.
-import server/scenarios { CommandResult, read_file_bytes, run_command, start_command, write_file }
+import server/scenarios {
+  CommandResult, read_file, read_file_bytes, run_command, start_command, write_file,
+}
 import ./fixtures { forecast_text }
 
 const inputs: List<(Text, Text)> = [
@@ -144,5 +146,48 @@ test "damaged input gives a plan or a refusal" (file: u8, position: u16, new_byt
     run = run_command("in")
     is_flagged = run.stdout.contains("UNDER") or run.stdout.contains("OVER")
     expect run.exit_code == if run.stdout.is_empty() { 2 } else if is_flagged { 1 } else { 0 }
+  })
+}
+
+// Replaces a file's rows, and keeps its header.
+fn set_rows(name: Str, rows: Str) {
+  text = read_file("in/{name}.csv") else panic("it's one of the inputs")
+  write_file("in/{name}.csv", "{text.lines()[0]}\n{rows}")
+}
+
+// Returns the lines of a summary that come after the mismatch.
+fn footer(run: CommandResult) -> List<Text> {
+  (_, some(rest)) = run.stdout.cut_text(" with these orders.\n") else panic("there's no summary")
+  rest.lines().map(line => "{line}")
+}
+
+fn on_stderr(lines: [Text]) -> Text { lines.map(line => "powerplan: {line}\n").join("") }
+
+test "a purchase with a mistyped year is named once, and with --hourly only on standard error"
+    with scenarios {
+  with_october(() => {
+    write_file("in/forecast.csv", forecast_text("2028-02", "2028-02", "20"))
+    set_rows("prices", "base;2028-02;96,25")
+    set_rows("purchases", "base,2082,15\nbase,2028-Q1,5\npeak,2028-01,1\nbase,2082,0.5")
+    line = "Purchases not counted, since they are outside the forecast: base 2082, peak 2028-01."
+    run = run_command("in")
+    expect run.stdout.contains("base 2028-02    15  ") and footer(run) == [line]
+    expect (run.exit_code, run.stderr) == (0, on_stderr([line]))
+
+    stdout = forecast_text("2028-02", "2028-02", "20.000,5.000,15.000,0.000")
+      .replace(",mw", ",forecast_mw,existing_mw,proposed_mw,remainder_mw")
+    expect run_command("in --hourly") == CommandResult { stdout, stderr: run.stderr }
+  })
+}
+
+test "a limit with a mistyped year is named, but not one that's overridden" with scenarios {
+  with_october(() => {
+    write_file("in/forecast.csv", forecast_text("2028-02", "2028-02", "10.4"))
+    set_rows("prices", "base;2028-02;96,25")
+    set_limits("2082-02,97,103\n2028,80,120\n2028-Q1,90,110\n2027,90,110")
+    line = "Limits not used, since they are outside the forecast: 2082-02, 2027."
+    run = run_command("in")
+    expect run.stdout.contains("96.15%  90-110%\n") and footer(run) == [line]
+    expect (run.exit_code, run.stderr) == (0, on_stderr([line]))
   })
 }
