@@ -1,4 +1,5 @@
 // These tests run the real main on a simulated machine.
+import random
 import server/scenarios {
   CommandResult, read_file, read_file_bytes, run_command, start_command, write_file,
 }
@@ -189,5 +190,77 @@ test "a limit with a mistyped year is named, but not one that's overridden" with
     run = run_command("in")
     expect run.stdout.contains("96.15%  90-110%\n") and footer(run) == [line]
     expect (run.exit_code, run.stderr) == (0, on_stderr([line]))
+  })
+}
+
+// Lists these years' periods, each with its first and last month, counted from 0 for January 2028.
+fn periods_of_years(first: Int, last: Int) -> List<(Text, Int, Int)> {
+  var periods = List<(Text, Int, Int)>()
+  for year in first..=last {
+    start = (year - 2028) * 12
+    periods.push(("{year}", start, start + 11))
+    for q in 0..4 {
+      periods.push(("{year}-Q{q + 1}", start + 3 * q, start + 3 * q + 2))
+    }
+
+    for month in start..start + 12 { periods.push((month_name(month), month, month)) }
+  }
+
+  periods
+}
+
+fn month_name(month: Int) -> Text {
+  "{2028 + month.floor_div(12)}-{(month.floor_mod(12) + 1).zero_pad(2)}"
+}
+
+fn line_naming(words: Str, names: [Text]) -> List<Text> {
+  if names.is_empty() { [] } else { ["{words}: {names.join(", ")}."] }
+}
+
+// The longest files have more names than fit in a line of a log.
+test "every price, purchase and limit that's left out is named, in its file's order, and no other"
+    with scenarios {
+  set_time_limit(120s)
+  var rng = random.new(each(0..40))
+  first = rng.below(13) - 2
+  last = first + rng.below(4)
+  (periods, size) = if rng.chance(0.2) {
+    (periods_of_years(2020, 2036), 280)
+  } else {
+    (periods_of_years(2027, 2029), rng.below(12))
+  }
+
+  var prices = "", purchases = "", limits = ""
+  var unoffered = List<Text>(), uncounted = List<Text>(), unused = List<Text>()
+  for (name, from, to) in rng.sample(periods, size) {
+    prices.add("peak;{name};80\n")
+    if from < first or last < to { unoffered.push("peak {name}") }
+  }
+
+  for _ in 0..size {
+    (name, from, to) = periods[rng.below(periods.size)]
+    shape = ["base", "peak"][rng.below(2)]
+    purchases.add("{shape},{name},{rng.below(3)}\n")
+    if to < first or last < from { uncounted.push_unique("{shape} {name}") }
+  }
+
+  var limited = rng.sample(periods, size)
+  for month in first..=last { limited.push_unique((month_name(month), month, month)) }
+  for (name, from, to) in limited {
+    limits.add("{name},0,1000\n")
+    if to < first or last < from { unused.push(name) }
+  }
+
+  lines = line_naming("Not considered, since they deliver outside the forecast", unoffered)
+    + line_naming("Purchases not counted, since they are outside the forecast", uncounted)
+    + line_naming("Limits not used, since they are outside the forecast", unused)
+  with_october(() => {
+    write_file("in/forecast.csv", forecast_text(month_name(first), month_name(last), "10"))
+    set_rows("clock-changes", "2028-03-26,02:00,03:00\n2028-10-29,03:00,02:00")
+    set_rows("prices", prices)
+    set_rows("purchases", purchases)
+    set_limits(limits)
+    run = run_command("in")
+    expect (footer(run), run.stderr, run.exit_code) == (lines, on_stderr(lines), 0)
   })
 }
