@@ -1,11 +1,6 @@
 # Notes
 
 ## Open questions for the owner
-- **Should a purchase or a limit that's wholly outside the forecast be reported?** It's ignored in
-  silence, so that old rows can stay in the files. But so is a mistyped year. With 2082 for 2028 in
-  the example's first purchase, the plan buys those 15 MW again, for EUR 10.7 million. With it in
-  the Q1 limits, the year's apply, and January isn't flagged. A line could list such rows, as for
-  prices.
 - **Should a March or an October with no clock change be refused?** The clock changes are taken as
   given. If both they and the forecast leave one out, as with last year's file and a forecast in
   UTC, that day has 24 hours and nothing is said. Base blocks are then an hour out, and peak falls

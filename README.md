@@ -24,6 +24,17 @@ surplus). Ties go to the fewest orders, and then to the lowest cost.
 It exits with 0 if every month is within its limits, 1 if one is flagged (as two are in the
 example), 2 for bad input and 3 if output was lost. Flags also go to standard error.
 
+The summary ends by naming what was left out, since that may be a mistyped year. Each line is only
+there if it has something to name, and none changes the plan or the exit code.
+
+    Not considered, since they deliver outside the forecast: base 2029.
+    Purchases not counted, since they are outside the forecast: base 2082, peak 2027-Q4.
+    Limits not used, since they are outside the forecast: 2082-Q1, 2027.
+
+A price is named if any of its months has no forecast, and a purchase or a limit if none has one.
+A line has each name once, in its file's order. These lines also go to standard error, before the
+flags, and with `--hourly` they go only there.
+
 ## The input folder
 
 | File | Columns | A row |

@@ -45,7 +45,13 @@ pub fn portfolio_of(first: Str, last: Str, demand_in: fn(Hour) -> Power) -> Port
   })
 
   definitions = Definitions { base_lot: 1, peak_lot: 1, peak_hours: weekday_peak() }
-  Portfolio { months, definitions, existing: [], prices: Map() }
+  Portfolio {
+    months,
+    definitions,
+    existing: [],
+    prices: Map(),
+    limit_periods: months.map(given => Period.month(given.month)),
+  }
 }
 
 // Writes a forecast file with the same amount in every hour.

@@ -28,8 +28,9 @@ fn complain(exit_code: u8, message: Str) -> u8 {
   io.report(exit_code, "powerplan: {system.unquoted_line(message)}")
 }
 
-// Flags also go to standard error and into the exit code, in case nobody reads the output.
-fn print_and_flag(output: Str, plan: Plan) -> u8 {
+// In case nobody reads the output, notices and flags go to standard error, and flags also go into
+// the exit code.
+fn print_and_flag(output: Str, plan: Plan, notices: [Text]) -> u8 {
   spec has_breach = plan.months.any(month => month.is_outside_limits())
   claim if has_breach { result != 0 } else { result != exit_flagged }
   claim result == exit_output_lost or io.printed() == output.bytes
@@ -37,10 +38,23 @@ fn print_and_flag(output: Str, plan: Plan) -> u8 {
     any complain(_, message) returned _ { message == report.warning(month) }
   }
 
+  claim every notice in notices {
+    any io.print_error(line) returned _ { line == "powerplan: {notice}" }
+  }
+
   flagged = plan.flagged_months()
   var exit_code: u8 = if flagged.is_empty() { 0 } else { exit_flagged }
   io.write_stdout(output) catch e {
     exit_code = complain(exit_output_lost, "the output is incomplete: {e.unquoted()}")
+  }
+
+  // `complain` would cut a long list of names off at 1,000 bytes.
+  for at, notice in notices {
+    invariant every done in notices[..at] {
+      any io.print_error(line) returned _ { line == "powerplan: {done}" }
+    }
+
+    io.print_error("powerplan: {notice}")
   }
 
   for at, month in flagged {
@@ -56,7 +70,7 @@ fn print_and_flag(output: Str, plan: Plan) -> u8 {
 
 fn main() -> u8 {
   // What's printed is the plan for the folder and the options on the command line.
-  claim before print_and_flag(output, plan) {
+  claim before print_and_flag(output, plan, notices) {
     any cli.read<Options>(_, _, _, _, _) returned asked {
       any folder.read_portfolio(from) returned given {
         from == asked.folder.path()
@@ -64,6 +78,7 @@ fn main() -> u8 {
             == Plan(given, Goals { keep_limits: asked.keep_limits, min_gain: asked.min_gain })
           and output
             == if asked.hourly { report.hourly_csv(plan) } else { report.summary(plan, given) }
+          and notices == report.notices(given)
       }
     }
   }
@@ -92,5 +107,5 @@ fn main() -> u8 {
 
   plan = Plan(portfolio, goals)
   output = if options.hourly { report.hourly_csv(plan) } else { report.summary(plan, portfolio) }
-  print_and_flag(output, plan)
+  print_and_flag(output, plan, report.notices(portfolio))
 }

@@ -14,6 +14,7 @@ pub data Portfolio {
   definitions: Definitions,
   existing: List<Block>,
   prices: Map<Product, Price>,
+  limit_periods: List<Period>,  // All that have limits, whether or not a month is judged by them.
 }
 
 pub fn Portfolio.has_forecast_for(self, period: Period) -> Bool {

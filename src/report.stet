@@ -4,6 +4,7 @@ import unicode { Align }
 import ./balance { HourBalance, MonthBalance, Totals }
 import ./calendar
 import ./coverage { Percent, Status }
+import ./omissions
 import ./orders { Order }
 import ./plan { Plan }
 import ./portfolio { Portfolio }
@@ -13,21 +14,36 @@ pub fn summary(plan: Plan, portfolio: Portfolio) -> Text {
   claim result.starts_with(
     "Proposed orders\n{order_table(plan.orders)}\nMonths, in MWh\n{month_table}"
   )
+  claim result.ends_with(notice_lines(portfolio))
 
   before = totals_of(balance.of_months(portfolio, [])).mismatch()
   after = totals_of(plan.months).mismatch()
   var text = "Proposed orders\n{order_table(plan.orders)}\n"
   text.add("Months, in MWh\n{format_rows(month_rows(plan.months))}\n")
   text.add("Mismatch: {amount(before)} MWh now, {amount(after)} MWh with these orders.\n")
-
-  unusable =
-    portfolio.prices.keys().filter(product => not portfolio.has_forecast_for(product.period))
-  if not unusable.is_empty() {
-    names = unusable.map(product => "{product}").join(", ")
-    text.add("Not considered, since they deliver outside the forecast: {names}.\n")
-  }
-
+  text.add(notice_lines(portfolio))
   text
+}
+
+fn notice_lines(portfolio: Portfolio) -> Text {
+  notices(portfolio).map(line => "{line}\n").join("")
+}
+
+// Names what was left out of the plan.
+pub fn notices(portfolio: Portfolio) -> List<Text> {
+  prices = omissions.unusable_prices(portfolio)
+  purchases = omissions.uncounted_purchases(portfolio)
+  limits = omissions.unused_limits(portfolio)
+  notice("Not considered, since they deliver outside the forecast", prices)
+    + notice("Purchases not counted, since they are outside the forecast", purchases)
+    + notice("Limits not used, since they are outside the forecast", limits)
+}
+
+// Returns one line, or no line if there's nothing to name.
+fn notice<T: Shown>(words: Str, items: [T]) -> List<Text> {
+  if items.is_empty() { return [] }
+  names = items.map(item => "{item}").join(", ")
+  ["{words}: {names}."]
 }
 
 fn amount<D: Decimal>(value: D) -> Text { value.text().with_commas() }

@@ -127,7 +127,10 @@ def audit(*options):
     assert number(footer[0][4]) == totals[3] + totals[4]
 
     assert summary.returncode == (1 if flagged else 0)
-    assert [line.split()[1] for line in summary.stderr.splitlines()] == flagged
+    notices = [["powerplan:", *words] for words in footer[1:]]
+    errors = [line.split() for line in summary.stderr.splitlines()]
+    assert errors[: len(notices)] == notices
+    assert [words[1] for words in errors[len(notices) :]] == flagged
     return flagged
 
 

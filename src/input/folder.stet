@@ -36,13 +36,14 @@ pub fn read_portfolio(folder: Path) -> Portfolio {
     }
   }
 
-  // Each month is judged by the limits that limits.csv has for it.
+  // Each month is judged by the limits that limits.csv has for it, and no row's period is lost.
   claim if succeeds {
     any open(from, name) returned file {
       from == folder
         and name == "limits.csv"
         and market.read_limits(file) returns listed
         and every given in result.months { market.limits_for(given.month, listed) == given.limits }
+        and result.limit_periods == listed.keys()
     }
   }
 
@@ -96,5 +97,6 @@ pub fn read_portfolio(folder: Path) -> Portfolio {
     definitions: market.read_definitions(open(folder, "blocks.csv")),
     existing: market.read_purchases(open(folder, "purchases.csv")),
     prices: market.read_prices(open(folder, "prices.csv")),
+    limit_periods: all_limits.keys(),
   }
 }

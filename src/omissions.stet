@@ -1,0 +1,34 @@
+// What the plan goes without. None of it is refused, since old rows may stay in the files. But a
+// mistyped year looks just the same, so the trader is told.
+import ./blocks { Product }
+import ./period { Period }
+import ./portfolio { Portfolio }
+
+pub fn unusable_prices(portfolio: Portfolio) -> List<Product> {
+  portfolio.prices.keys().filter(product => not portfolio.has_forecast_for(product.period))
+}
+
+pub fn uncounted_purchases(portfolio: Portfolio) -> List<Product> {
+  claim every product: Product {
+    result.has(product)
+      == (portfolio.existing.any(block => block.product == product)
+        and every given in portfolio.months { not product.period.has(given.month) })
+  }
+
+  bought = Set.of(portfolio.existing.map(block => block.product))
+  bought.keys().filter(product => is_outside_forecast(product.period, portfolio))
+}
+
+pub fn unused_limits(portfolio: Portfolio) -> List<Period> {
+  claim every period: Period {
+    result.has(period)
+      == (portfolio.limit_periods.has(period)
+        and every given in portfolio.months { not period.has(given.month) })
+  }
+
+  portfolio.limit_periods.filter(period => is_outside_forecast(period, portfolio))
+}
+
+fn is_outside_forecast(period: Period, portfolio: Portfolio) -> Bool {
+  not portfolio.months.any(forecast => period.has(forecast.month))
+}
