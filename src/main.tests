@@ -264,3 +264,27 @@ test "every price, purchase and limit that's left out is named, in its file's or
     expect (footer(run), run.stderr, run.exit_code) == (lines, on_stderr(lines), 0)
   })
 }
+
+test "a March with last year's clock changes is named last, and before the flags" with scenarios {
+  with_october(() => {
+    write_file(
+      "in/forecast.csv",
+      forecast_text("2028-01", "2028-01", "10.4").replace("2028-01", "2028-03"),
+    )
+    set_rows("clock-changes", "2027-03-28,02:00,03:00\n2027-10-31,03:00,02:00")
+    set_rows("prices", "base;2028-03;82,60\nbase;2028;81,40")
+    set_rows("purchases", "peak,2027,2.5")
+    set_limits("2028,97,103\n2028-Q2,90,110")
+    lines: List<Text> = [
+      "Not considered, since they deliver outside the forecast: base 2028.",
+      "Purchases not counted, since they are outside the forecast: peak 2027.",
+      "Limits not used, since they are outside the forecast: 2028-Q2.",
+      "No clock change is listed for: 2028-03.",
+    ]
+    stderr = on_stderr(lines + ["2028-03 is under its coverage limits: 96.15%, against 97-103%"])
+    run = run_command("in")
+    expect run.stdout.contains("base 2028-03    10  10.000    744  ") and footer(run) == lines
+    expect (run.exit_code, run.stderr) == (1, stderr)
+    expect run_command("in --hourly").stderr == stderr
+  })
+}
