@@ -55,10 +55,15 @@ pub fn portfolio_of(first: Str, last: Str, demand_in: fn(Hour) -> Power) -> Port
 }
 
 // Writes a forecast file with the same amount in every hour.
-pub fn forecast_text(first: Str, last: Str, mw: Str) -> Text {
+pub fn forecast_text(
+  first: Str,
+  last: Str,
+  mw: Str,
+  changes: ClockChanges = german_changes(),
+) -> Text {
   var text = "date,hour,mw\n"
   for month in month_of(first).through(month_of(last)) {
-    for hour in calendar.hours_of_month(month, german_changes()) {
+    for hour in calendar.hours_of_month(month, changes) {
       text.add("{hour.date},{hour.start.zero_pad(2)}:00,{mw}\n")
     }
   }

@@ -3,7 +3,9 @@ import random
 import server/scenarios {
   CommandResult, read_file, read_file_bytes, run_command, start_command, write_file,
 }
-import ./fixtures { forecast_text }
+import time
+import ./calendar
+import ./fixtures { day, forecast_text, month_of }
 
 const inputs: List<(Text, Text)> = [
   ("in/clock-changes.csv", "date,from,to\n2028-10-29,03:00,02:00\n"),
@@ -286,5 +288,38 @@ test "a March with last year's clock changes is named last, and before the flags
     expect run.stdout.contains("base 2028-03    10  10.000    744  ") and footer(run) == lines
     expect (run.exit_code, run.stderr) == (1, stderr)
     expect run_command("in --hourly").stderr == stderr
+  })
+}
+
+// A change may be on any day of any month, and go either way.
+test "every March and October with no clock change of its own is named, in calendar order"
+    with scenarios {
+  set_time_limit(120s)
+  var rng = random.new(each(0..30))
+  first = rng.below(12)
+  last = first + rng.below(15)
+  var changes: calendar.ClockChanges = Map(), rows = List<Text>(), missing = List<Text>()
+  for month in -12..36 {
+    name = month_name(month)
+    if rng.chance(0.5) {
+      days = time.days_in_month(month_of(name).year, month_of(name).month)
+      date = day("{name}-{[1, 26, days][rng.below(3)].zero_pad(2)}")
+      skips = rng.chance(0.5)
+      changes[date] = if skips { :skips(2) } else { :repeats(2) }
+      rows.push(if skips { "{date},02:00,03:00" } else { "{date},03:00,02:00" })
+    } else if first <= month <= last and (name.ends_with("-03") or name.ends_with("-10")) {
+      missing.push(name)
+    }
+  }
+
+  rng.shuffle(edit rows)
+  lines = line_naming("No clock change is listed for", missing)
+  with_october(() => {
+    write_file("in/forecast.csv", forecast_text(month_name(first), month_name(last), "6", changes))
+    set_rows("clock-changes", rows.join("\n"))
+    set_rows("prices", "")
+    set_limits(List.filled_by(last / 12 + 1, years => "{2028 + years},0,1000").join("\n"))
+    run = run_command("in")
+    expect (footer(run), run.stderr, run.exit_code) == (lines, on_stderr(lines), 0)
   })
 }
