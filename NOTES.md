@@ -1,10 +1,6 @@
 # Notes
 
 ## Open questions for the owner
-- **Should a March or an October with no clock change be refused?** The clock changes are taken as
-  given. If both they and the forecast leave one out, as with last year's file and a forecast in
-  UTC, that day has 24 hours and nothing is said. Base blocks are then an hour out, and peak falls
-  in the wrong hours. Checking would build today's summer time law into the program.
 - **Should `--keep-limits` weigh how far a month is outside?** It only counts the months. So to
   bring one within its limits, it may take two that were close to theirs to about 200% cover.
 

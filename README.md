@@ -30,10 +30,12 @@ there if it has something to name, and none changes the plan or the exit code.
     Not considered, since they deliver outside the forecast: base 2029.
     Purchases not counted, since they are outside the forecast: base 2082, peak 2027-Q4.
     Limits not used, since they are outside the forecast: 2082-Q1, 2027.
+    No clock change is listed for: 2028-03, 2028-10.
 
 A price is named if any of its months has no forecast, and a purchase or a limit if none has one.
-A line has each name once, in its file's order. These lines also go to standard error, before the
-flags, and with `--hourly` they go only there.
+A line has each name once, in its file's order. The last has each March and October of the forecast
+that has no clock change dated in it, in calendar order. These lines also go to standard error,
+before the flags, and with `--hourly` they go only there.
 
 ## The input folder
 

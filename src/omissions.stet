@@ -1,5 +1,6 @@
 // What the plan goes without. None of it is refused, since old rows may stay in the files. But a
 // mistyped year looks just the same, so the trader is told.
+import time { YearMonth }
 import ./blocks { Product }
 import ./period { Period }
 import ./portfolio { Portfolio }
@@ -31,4 +32,20 @@ pub fn unused_limits(portfolio: Portfolio) -> List<Period> {
 
 fn is_outside_forecast(period: Period, portfolio: Portfolio) -> Bool {
   not portfolio.months.any(forecast => period.has(forecast.month))
+}
+
+// German clocks change in March and in October.
+pub fn missing_clock_changes(portfolio: Portfolio) -> List<YearMonth> {
+  claim every month: YearMonth {
+    result.has(month)
+      == (portfolio.months.any(given => given.month == month)
+        and (month.month == 3 or month.month == 10)
+        and every date, _ in portfolio.clock_changes {
+          date.year != month.year or date.month != month.month
+        })
+  }
+
+  listed = portfolio.clock_changes.keys().map(date => date.year_month())
+  months = portfolio.months.map(forecast => forecast.month)
+  months.filter(month => (month.month is 3 | 10) and not listed.has(month))
 }

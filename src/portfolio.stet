@@ -1,7 +1,7 @@
 // All that the back office supplies, once it's been read and checked.
 import time { YearMonth }
 import ./blocks { Block, Definitions, Product }
-import ./calendar { Hour }
+import ./calendar { ClockChanges, Hour }
 import ./coverage { Limits }
 import ./period { Period }
 import ./units { Power, Price }
@@ -15,6 +15,7 @@ pub data Portfolio {
   existing: List<Block>,
   prices: Map<Product, Price>,
   limit_periods: List<Period>,  // All that have limits, whether or not a month is judged by them.
+  clock_changes: ClockChanges,
 }
 
 pub fn Portfolio.has_forecast_for(self, period: Period) -> Bool {

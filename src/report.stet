@@ -31,12 +31,25 @@ fn notice_lines(portfolio: Portfolio) -> Text {
 
 // Names what was left out of the plan.
 pub fn notices(portfolio: Portfolio) -> List<Text> {
+  claim every product in omissions.uncounted_purchases(portfolio) {
+    result.any(line => line.contains("{product}"))
+  }
+
+  claim every period in omissions.unused_limits(portfolio) {
+    result.any(line => line.contains("{period}"))
+  }
+
+  claim every month in omissions.missing_clock_changes(portfolio) {
+    result.any(line => line.contains("{month}"))
+  }
+
   prices = omissions.unusable_prices(portfolio)
   purchases = omissions.uncounted_purchases(portfolio)
   limits = omissions.unused_limits(portfolio)
   notice("Not considered, since they deliver outside the forecast", prices)
     + notice("Purchases not counted, since they are outside the forecast", purchases)
     + notice("Limits not used, since they are outside the forecast", limits)
+    + notice("No clock change is listed for", omissions.missing_clock_changes(portfolio))
 }
 
 // Returns one line, or no line if there's nothing to name.

@@ -30,6 +30,7 @@ pub fn read_portfolio(folder: Path) -> Portfolio {
           clock_from == folder
             and clock_name == "clock-changes.csv"
             and forecast.read_clock_changes(clock) returns on_clock
+            and identical(result.clock_changes, on_clock)
             and forecast.read_forecast(file, on_clock) returns listed
             and result.months.map(given => (given.month, given.demand)) == listed
         }
@@ -98,5 +99,6 @@ pub fn read_portfolio(folder: Path) -> Portfolio {
     existing: market.read_purchases(open(folder, "purchases.csv")),
     prices: market.read_prices(open(folder, "prices.csv")),
     limit_periods: all_limits.keys(),
+    clock_changes: changes,
   }
 }
