@@ -1,3 +1,4 @@
+import ./coverage
 import ./fixtures { block, period_of, portfolio_of, product, weekday_peak }
 
 // Offers all 34 products of 2028 at one price.
@@ -75,6 +76,32 @@ test "one more lot is bought if a lower limit is missed by a kilowatt-hour" {
   given.months[0].demand[0].power = 3.001
   given.prices[product("base 2028-02")] = 80
   expect planned(given, Goals { keep_limits: true }) == ["10 base 2028-02"]
+}
+
+test "two months aren't ruined to bring one within its limits" {
+  var given =
+    portfolio_of("2028-04", "2028-06", hour => if hour.date.month == 4 { 20 } else { 10.5 })
+  for edit month in given.months { month.limits = coverage.Limits { min: 97, max: 103 } }
+  given.prices[product("base 2028-Q2")] = 68.75
+  expect planned(given, Goals { keep_limits: each(false, true) }) == ["11 base 2028-Q2"]
+}
+
+test "a month isn't taken outside its limits to bring two within theirs" {
+  var given = portfolio_of("2028-04", "2028-06", hour => {
+    if hour.date.month > 4 and hour.start == 12 { 171 } else { 3 }
+  })
+
+  given.prices[product("base 2028-Q2")] = 68.75
+  expect planned(given, Goals { keep_limits: true }) == ["3 base 2028-Q2"]
+}
+
+test "two months are brought within their limits while a third only comes nearer" {
+  var given = portfolio_of("2028-10", "2028-12", hour => {
+    if hour.start != 12 { 3 } else if hour.date.month < 12 { 171 } else { 411 }
+  })
+
+  given.prices[product("base 2028-Q4")] = 91.2
+  expect planned(given, Goals { keep_limits: true }) == ["9 base 2028-Q4"]
 }
 
 test "a long search is foreseen, and one shape alone is quick" {
