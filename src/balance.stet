@@ -78,6 +78,14 @@ pub spec fn MonthBalance.is_under_limits(self) -> Bool {
   bought * 10_000 < @hours.sum(hour => hour.forecast.units) * @limits.min.units
 }
 
+// The energy below the lower limit or above the upper one, in ten-thousandths of a kWh.
+pub spec fn MonthBalance.energy_outside_limits(self) -> Int {
+  bought = @hours.sum(hour => hour.existing.units) + @hours.sum(hour => hour.proposed.units)
+  forecast = @hours.sum(hour => hour.forecast.units)
+  max(forecast * @limits.min.units - bought * 10_000, 0)
+    + max(bought * 10_000 - forecast * @limits.max.units, 0)
+}
+
 pub fn MonthBalance.status(self) -> Status {
   claim (result is not :within) == @is_outside_limits()
   claim (result is :under) == @is_under_limits()

@@ -39,6 +39,19 @@ pub fn Plan.new(portfolio: Portfolio, goals: Goals = Goals {}) -> Plan {
   Plan { orders: proposed, months }
 }
 
+// Keeping the limits leaves no month further outside them, and so flags none that wasn't flagged.
+pub proof fn keeping_limits_harms_no_month(portfolio: Portfolio, min_gain: search.Gain) {
+  spec usual = Plan(portfolio, Goals { min_gain }).months
+  spec kept = Plan(portfolio, Goals { keep_limits: true, min_gain }).months
+  claim every m, month in kept {
+    month.energy_outside_limits() <= usual[m].energy_outside_limits()
+  }
+
+  claim every m, month in kept {
+    if month.is_outside_limits() { usual[m].is_outside_limits() }
+  }
+}
+
 pub fn Plan.flagged_months(self) -> List<MonthBalance> {
   claim result == @months.filter(month => month.is_outside_limits())
 

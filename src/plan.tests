@@ -42,10 +42,25 @@ data Quote { name: Text, is_peak: Bool, span: Span, lot: Int, price: Int }
 
 // Hours that are alike are counted together, to keep the model quick.
 data HourKind { is_peak: Bool, demand: Int, existing: Int }
-data Month { number: Int, kinds: Map<HourKind, Int>, min_percent: Int, max_percent: Int }
+
+data Month {
+  number: Int,
+  kinds: Map<HourKind, Int>,
+  min_percent: Int,
+  max_percent: Int,
+  usual_distance: Int? = none,  // How far outside its limits it is without --keep-limits.
+}
+
 data Market { quotes: List<Quote>, months: List<Month>, top_mw: Int = 3 }
 
-data Outcome { mismatch: Int = 0, orders: Int, cost: Int = 0, flagged: Int = 0 }
+data Outcome {
+  mismatch: Int = 0,
+  orders: Int,
+  cost: Int = 0,
+  flagged: Int = 0,
+  distance: Int = 0,  // The energy outside the limits, in hundredths of a kWh.
+  worsened: Int = 0,  // The months that are further outside than usual.
+}
 
 fn Market.outcome(self, lots: [Int]) -> Outcome {
   var outcome = Outcome { orders: lots.count(n => n > 0) }
@@ -67,6 +82,11 @@ fn Market.outcome(self, lots: [Int]) -> Outcome {
 
     is_within = forecast * month.min_percent <= bought * 100 <= forecast * month.max_percent
     if not is_within { outcome.flagged += 1 }
+
+    nearest = (bought * 100).clamp(forecast * month.min_percent, forecast * month.max_percent)
+    distance = (bought * 100 - nearest).abs()
+    outcome.distance += distance
+    if month.usual_distance is some(usual) and distance > usual { outcome.worsened += 1 }
   }
 
   outcome
@@ -181,26 +201,39 @@ fn random_case(seed: Int, draw: Draw, quote_count: Size) -> (Portfolio, Market) 
   (given, Market { quotes, months, top_mw: draw.top_mw })
 }
 
+fn Market.lots_of(self, plan: Plan) -> List<Int> {
+  @quotes.map(quote => {
+    plan.orders.filter(order => "{order.offer.product}" == quote.name).sum(order => order.lots)
+  })
+}
+
+// Lists that tie may leave different distances, so these come from the program's own usual plan.
+fn Market.set_usual_distances(edit self, given: Portfolio, goals: Goals) {
+  if not goals.keep_limits { return }
+  lots = @lots_of(Plan(given, Goals { min_gain: goals.min_gain }))
+  for edit month in @months {
+    month.usual_distance = Market { quotes: @quotes, months: [month] }.outcome(lots).distance
+  }
+}
+
 // Also checks that what the plan reports about itself is what the model finds.
 fn Market.outcome_of(self, plan: Plan) -> Outcome {
-  outcome = @outcome(@quotes.map(quote => {
-    plan.orders.filter(order => "{order.offer.product}" == quote.name).sum(order => order.lots)
-  }))
-
+  outcome = @outcome(@lots_of(plan))
   expect plan.orders.size == outcome.orders
   expect plan.months.sum(month => Totals(month.hours).mismatch().units) == outcome.mismatch
   expect plan.flagged_months().size == outcome.flagged
   outcome
 }
 
-type Rank = (Int, Int, Int, Int)
+type Rank = (Int, Int, Int, Int, Int)
+const zero_rank: Rank = (0, 0, 0, 0, 0)
 
 fn Outcome.rank(self, goals: Goals) -> Rank {
   flagged = if goals.keep_limits { @flagged } else { 0 }
-  (flagged, @mismatch + goals.min_gain.units * @orders, @orders, @cost)
+  (@worsened, flagged, @mismatch + goals.min_gain.units * @orders, @orders, @cost)
 }
 
-fn plus(a: Rank, b: Rank) -> Rank { (a.0 + b.0, a.1 + b.1, a.2 + b.2, a.3 + b.3) }
+fn plus(a: Rank, b: Rank) -> Rank { (a.0 + b.0, a.1 + b.1, a.2 + b.2, a.3 + b.3, a.4 + b.4) }
 
 fn Span.parts(self) -> List<Span> {
   match @last - @first {
@@ -222,11 +255,10 @@ fn Market.fit(self, month: Month, base: Int, peak: Int, goals: Goals) -> Rank {
 
 // Lists what it adds to a rank to order 0, 1, 2 or more lots of one product.
 fn Market.order_ranks(self, span: Span, is_peak: Bool, goals: Goals) -> List<Rank> {
-  quote =
-    @quotes.first_where(q => q.span == span and q.is_peak == is_peak) else return [(0, 0, 0, 0)]
+  quote = @quotes.first_where(q => q.span == span and q.is_peak == is_peak) else return [zero_rank]
   alone = Market { quotes: [quote], months: @months }
   List.filled_by(@most_lots(is_peak, goals) + 1, lots => {
-    Outcome { ..alone.outcome([lots]), mismatch: 0, flagged: 0 }.rank(goals)
+    Outcome { ..alone.outcome([lots]), mismatch: 0, flagged: 0, worsened: 0 }.rank(goals)
   })
 }
 
@@ -237,7 +269,7 @@ fn Market.best_ranks(self, span: Span, goals: Goals) -> List<List<Rank>> {
   parts = span.parts().map(part => @best_ranks(part, goals))
   month = @months.first_where(month => month_span(month.number) == span)
   inside = List.filled_by(bases, base => List.filled_by(peaks, peak => {
-    var rank: Rank = if month is some(only) { @fit(only, base, peak, goals) } else { (0, 0, 0, 0) }
+    var rank: Rank = if month is some(only) { @fit(only, base, peak, goals) } else { zero_rank }
     for part in parts { rank = plus(rank, part[base][peak]) }
     rank
   }))
@@ -260,7 +292,7 @@ const all_years: List<Span> = [year_from(-11), year_from(1), year_from(13)]
 
 // The plain search, for markets with too many lists to try them all.
 fn Market.best_rank(self, goals: Goals) -> Rank {
-  var total: Rank = (0, 0, 0, 0)
+  var total: Rank = zero_rank
   for year in all_years {
     if @months.any(month => year.has(month.number)) {
       total = plus(total, @best_ranks(year, goals)[0][0])
@@ -271,7 +303,8 @@ fn Market.best_rank(self, goals: Goals) -> Rank {
 }
 
 fn expect_best(seed: Int, goals: Goals, draw: Draw = Draw {}) {
-  (given, market) = random_case(seed, draw, if goals.keep_limits { 4 } else { 5 })
+  var (given, market) = random_case(seed, draw, if goals.keep_limits { 4 } else { 5 })
+  market.set_usual_distances(given, goals)
   ours = market.outcome_of(Plan(given, goals))
   expect market.every_outcome(goals).map(other => other.rank(goals)).min() == ours.rank(goals)
 }
@@ -281,7 +314,7 @@ test "no list has less mismatch, or as little with fewer orders, or as few at a 
   expect_best(each(0..300), Goals {})
 }
 
-test "to keep the limits, no list has fewer flagged months, or as few and is better otherwise" {
+test "of the lists that worsen no month, none has fewer flagged, or as few and is better otherwise" {
   set_time_limit(120s)
   expect_best(each(0..300), Goals { keep_limits: true })
 }
@@ -369,7 +402,8 @@ fn expect_best_of_many(seed: Int, goals: Goals, top_mw: Int) {
   quarters = all_years.flat_map(year => year.parts())
   spans = all_years + quarters + quarters.flat_map(quarter => quarter.parts())
   draw = Draw { forecast, spans, limits: any_limits, top_mw, pattern_count: 2 + rng.below(8) }
-  (given, market) = random_case(seed, draw, spans.size * (1 + rng.below(2)))
+  var (given, market) = random_case(seed, draw, spans.size * (1 + rng.below(2)))
+  market.set_usual_distances(given, goals)
   expect market.outcome_of(Plan(given, goals)).rank(goals) == market.best_rank(goals)
 }
 

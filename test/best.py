@@ -9,7 +9,8 @@ import random
 import subprocess
 import sys
 
-# Power is in kW, and prices are in cents. A rank is flagged months, mismatch, orders and cost.
+# Power is in kW, and prices are in cents. A rank is the months that --keep-limits made worse,
+# flagged months, mismatch, orders and cost.
 SHAPES = ["base", "peak"]
 QUARTERS = {
     f"2028-Q{quarter + 1}": [f"2028-{3 * quarter + month:02}" for month in (1, 2, 3)]
@@ -22,6 +23,13 @@ def months_in(period):
     if period not in PARTS:
         return [period]
     return [month for part in PARTS[period] for month in months_in(part)]
+
+
+def lots_in(month, ordered):
+    held = dict.fromkeys(SHAPES, 0)
+    for (shape, period), lots in ordered.items():
+        held[shape] += lots * (month in months_in(period))
+    return held["base"], held["peak"]
 
 
 def plus(*ranks):
@@ -75,7 +83,7 @@ class Case:
                 self.demand[month][is_peak, kw] += 1
                 self.rows.append(f"{name},{kw / 1000}")
 
-    def planned_lots(self):
+    def planned_lots(self, keep_limits):
         os.makedirs("in", exist_ok=True)
         write("forecast", "date,hour,mw", *self.rows)
         write("clock-changes", "date,from,to", "2028-03-26,02:00,03:00", "2028-10-29,03:00,02:00")
@@ -88,13 +96,13 @@ class Case:
         limits = [f"{month},{low},{high}" for month, (low, high) in self.limits.items()]
         write("limits", "period,min_percent,max_percent", *limits)
 
-        options = ["--min-gain", str(self.min_gain_mwh)] + ["--keep-limits"] * self.keep_limits
+        options = ["--min-gain", str(self.min_gain_mwh)] + ["--keep-limits"] * keep_limits
         run = subprocess.run([os.environ["PROGRAM"], "in", *options], capture_output=True, text=True)
         assert run.returncode in (0, 1), run.stderr
         rows = [line.split() for line in run.stdout.splitlines() if line[:4] in SHAPES]
         return {(shape, period): int(lots.replace(",", "")) for shape, period, lots, *_ in rows}
 
-    def fit(self, month, base, peak):
+    def mismatch_and_distance(self, month, base, peak):
         mismatch = bought = forecast = 0
         for (is_peak, kw), hours in self.demand[month].items():
             supply = self.existing + base * self.lot["base"] + is_peak * peak * self.lot["peak"]
@@ -102,8 +110,21 @@ class Case:
             bought += supply * hours
             forecast += kw * hours
         low, high = self.limits[month]
-        is_flagged = not low * forecast <= 100 * bought <= high * forecast
-        return (int(self.keep_limits and is_flagged), mismatch, 0, 0)
+        return mismatch, max(low * forecast - 100 * bought, 100 * bought - high * forecast, 0)
+
+    @functools.cached_property
+    def usual_distances(self):
+        usual = self.planned_lots(keep_limits=False)
+        return {
+            month: self.mismatch_and_distance(month, *lots_in(month, usual))[1]
+            for month in months_in("2028")
+        }
+
+    def fit(self, month, base, peak):
+        mismatch, distance = self.mismatch_and_distance(month, base, peak)
+        if not self.keep_limits:
+            return (0, 0, mismatch, 0, 0)
+        return (int(distance > self.usual_distances[month]), int(distance > 0), mismatch, 0, 0)
 
     @functools.cache
     def lot_cost(self, shape, period):
@@ -116,15 +137,11 @@ class Case:
         return self.lot[shape] * hours * self.prices[shape, period]
 
     def order(self, shape, period, lots):
-        return (0, 1000 * self.min_gain_mwh, 1, lots * self.lot_cost(shape, period))
+        return (0, 0, 1000 * self.min_gain_mwh, 1, lots * self.lot_cost(shape, period))
 
     def rank_of(self, ordered):
         ranks = [self.order(*product, lots) for product, lots in ordered.items()]
-        for month in months_in("2028"):
-            held = dict.fromkeys(SHAPES, 0)
-            for (shape, period), lots in ordered.items():
-                held[shape] += lots * (month in months_in(period))
-            ranks.append(self.fit(month, held["base"], held["peak"]))
+        ranks += [self.fit(month, *lots_in(month, ordered)) for month in months_in("2028")]
         return plus(*ranks)
 
     def with_order(self, ranks, shape, period):
@@ -135,7 +152,7 @@ class Case:
         for held in reversed(range(len(ranks) - 1)):
             reached = plus(ranks[held + 1], self.order(shape, period, held + 1))
             from_zero = min(reached, from_zero or reached)
-            already_paid = (0, 0, 0, -held * self.lot_cost(shape, period))
+            already_paid = (0, 0, 0, 0, -held * self.lot_cost(shape, period))
             best[held] = min(ranks[held], plus(from_zero, already_paid))
         return best
 
@@ -153,7 +170,7 @@ class Case:
 
 def check(seed, top_mw, keep_limits):
     case = Case(seed, top_mw, keep_limits)
-    ours, best = case.rank_of(case.planned_lots()), case.best_ranks("2028")[0][0]
+    ours, best = case.rank_of(case.planned_lots(keep_limits)), case.best_ranks("2028")[0][0]
     assert ours == best, (seed, top_mw, keep_limits, ours, best)
 
 
