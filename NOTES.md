@@ -1,8 +1,7 @@
 # Notes
 
 ## Open questions for the owner
-- **Should `--keep-limits` weigh how far a month is outside?** It only counts the months. So to
-  bring one within its limits, it may take two that were close to theirs to about 200% cover.
+None.
 
 ## Rules that must always hold
 1. A block delivers in exactly its defined hours, including on days with 23 or 25 of them.

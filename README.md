@@ -15,7 +15,9 @@ surplus). Ties go to the fewest orders, and then to the lowest cost.
     tmp/main example --keep-limits --min-gain 500
     tmp/main example --hourly > tmp/hours.csv
 
-- `--keep-limits` first has as few months outside their limits as it can, even at more mismatch.
+- `--keep-limits` first has as few months outside their limits as it can, even at more mismatch. But it
+  leaves no month further outside than the plan without the option does, with the same `--min-gain`.
+  The distance is the exact energy below the lower limit or above the upper one.
 - `--min-gain MWH` only adds an order if it removes more than that much mismatch, or if
   `--keep-limits` needs it.
 - `--hourly` prints each hour's balance as CSV in place of the summary. A positive remainder is a

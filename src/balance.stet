@@ -2,7 +2,8 @@
 import time { YearMonth }
 import ./blocks { Block, PeakHours }
 import ./calendar { Hour }
-import ./coverage { Limits, Status }
+import ./coverage { Distance, Limits, Status }
+import ./orders { Order }
 import ./portfolio { Demand, MonthForecast, Portfolio }
 import ./units { Mw, Mwh, Power, for_one_hour }
 
@@ -94,6 +95,13 @@ pub fn MonthBalance.status(self) -> Status {
   @limits.status(totals.bought(), totals.forecast)
 }
 
+pub fn MonthBalance.distance(self) -> Distance {
+  claim result == @energy_outside_limits()
+
+  totals = Totals(@hours)
+  @limits.distance(totals.bought(), totals.forecast)
+}
+
 fn of_month(forecast: MonthForecast, portfolio: Portfolio, proposed: [Block]) -> MonthBalance {
   peak = portfolio.definitions.peak_hours
   MonthBalance {
@@ -124,4 +132,8 @@ pub fn of_months(portfolio: Portfolio, proposed: [Block]) -> List<MonthBalance> 
   }
 
   portfolio.months.map(forecast => of_month(forecast, portfolio, proposed))
+}
+
+pub fn with_orders(portfolio: Portfolio, list: [Order]) -> List<MonthBalance> {
+  of_months(portfolio, list.map(order => order.block()))
 }

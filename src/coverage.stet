@@ -24,6 +24,16 @@ pub fn Limits.status(self, bought: Mwh, forecast: Mwh) -> Status {
   :within
 }
 
+// Energy below a lower limit or above an upper one. It's in ten-thousandths of a kWh, which needs
+// no rounding.
+pub type Distance = i128
+
+pub fn Limits.distance(self, bought: Mwh, forecast: Mwh) -> Distance {
+  below = scaled(forecast, @min) - scaled(bought, 100)
+  above = scaled(bought, 100) - scaled(forecast, @max)
+  max(max(below, above), 0)
+}
+
 pub fn Limits.least_allowed(self, forecast: Mwh) -> Mwh {
   forecast.mul_div(@min.units, Percent(100).units, :up)
     else panic("the ranges of Power and Limit keep a month's energy in range")
@@ -37,6 +47,13 @@ test "the limits themselves are within, and a kilowatt-hour beyond them isn't" {
   expect limits.status(950_000, 1_000_000) == :within
   expect limits.status(1_025_000, 1_000_000) == :within
   expect limits.status(1_025_000.001, 1_000_000) == :over
+}
+
+test "the distance from the limits is exact on both sides, and zero between them" {
+  limits = Limits { min: 97, max: 103 }  // These are 970.97 and 1,031.03 kWh.
+  expect limits.distance(0.970, 1.001) == 9700
+  expect limits.distance(each(0.971, 1.001, 1.031), 1.001) == 0
+  expect limits.distance(1.032, 1.001) == 9700
 }
 
 test "a month with no demand is within its limits until something is bought" {

@@ -1,7 +1,7 @@
 // What a month still needs after its existing purchases, arranged so that the search can work out
 // the mismatch of any amount of base and peak without visiting each hour.
 import ./blocks { Shape }
-import ./coverage { Limits }
+import ./coverage { Distance, Limits }
 import ./portfolio { MonthForecast, Portfolio }
 import ./units { Mw, Mwh, for_one_hour }
 
@@ -75,9 +75,7 @@ pub fn OpenPosition.enough_for_limit(self, shape: Shape) -> Mw {
 // How well some new purchases suit a month. `bought` includes the existing ones.
 pub data Fit { mismatch: Mwh, bought: Mwh }
 
-pub fn OpenPosition.is_breached_by(self, fit: Fit) -> Bool {
-  @limits.status(fit.bought, @forecast) is not :within
-}
+pub fn OpenPosition.distance(self, fit: Fit) -> Distance { @limits.distance(fit.bought, @forecast) }
 
 // A run of amounts to try: always `base`, with `first_peak` and then one more `peak_lot` each time.
 pub data Run { base: Mw, first_peak: Mw, peak_lot: Mw, size: Size }

@@ -7,10 +7,12 @@ import ./search { Goals }
 pub data Plan { orders: List<Order>, months: List<MonthBalance> }
 
 pub fn Plan.new(portfolio: Portfolio, goals: Goals = Goals {}) -> Plan {
+  claim identical(result.orders, search.best_orders(portfolio, goals))
   claim every order in result.orders { orders.is_on_offer(order.offer, portfolio) }
 
   // The balance is that of the very orders that are listed.
   claim result.months == balance.of_months(portfolio, result.orders.map(order => order.block()))
+  claim result.months == balance.with_orders(portfolio, result.orders)
 
   // The energy that's ordered and charged for is the energy that the hours get.
   claim result.orders.sum(order => order.kwh())
@@ -21,8 +23,7 @@ pub fn Plan.new(portfolio: Portfolio, goals: Goals = Goals {}) -> Plan {
     panic("the search proposed something that isn't on offer")
   }
 
-  ordered = proposed.map(order => order.block())
-  months = balance.of_months(portfolio, ordered)
+  months = balance.with_orders(portfolio, proposed)
   spec peak = portfolio.definitions.peak_hours
   proof orders.total_is_delivered(proposed, portfolio)
   prove every m, given in portfolio.months {
@@ -41,14 +42,12 @@ pub fn Plan.new(portfolio: Portfolio, goals: Goals = Goals {}) -> Plan {
 
 // Keeping the limits leaves no month further outside them, and so flags none that wasn't flagged.
 pub proof fn keeping_limits_harms_no_month(portfolio: Portfolio, min_gain: search.Gain) {
-  spec usual = Plan(portfolio, Goals { min_gain }).months
-  spec kept = Plan(portfolio, Goals { keep_limits: true, min_gain }).months
-  claim every m, month in kept {
-    month.energy_outside_limits() <= usual[m].energy_outside_limits()
-  }
-
-  claim every m, month in kept {
-    if month.is_outside_limits() { usual[m].is_outside_limits() }
+  claim if Plan(portfolio, Goals { min_gain }) returns usual
+      and Plan(portfolio, Goals { keep_limits: true, min_gain }) returns kept {
+    every m, month in kept.months {
+      month.energy_outside_limits() <= usual.months[m].energy_outside_limits()
+        and (usual.months[m].is_outside_limits() or not month.is_outside_limits())
+    }
   }
 }
 

@@ -6,7 +6,9 @@
 //
 // Only one row of each table is kept at a time. A row has one number of base lots and every number
 // of peak lots, and the rows go from the most base to the least, since orders only add.
+import ./balance { MonthBalance }
 import ./blocks { Product, Shape }
+import ./coverage { Distance }
 import ./open_position { OpenPosition, Run }
 import ./orders { LotCount, Offer, Order }
 import ./period { Period }
@@ -17,7 +19,7 @@ pub type Gain = Mwh where 0 <= it <= 1_000_000_000
 
 // What the trader wants apart from the least mismatch.
 pub data Goals {
-  keep_limits: Bool = false,  // First have as few months outside their limits as possible.
+  keep_limits: Bool = false,  // First have the fewest months outside their limits, but worsen none.
   min_gain: Gain = 0,         // Each order counts as this much mismatch, and so has to remove more.
 }
 
@@ -32,6 +34,12 @@ fn Score.plus(self, other: Score) -> Score {
     orders: @orders + other.orders,
     cost: @cost + other.cost,
   }
+}
+
+// A month that's further outside than it may be counts for more than a whole year of breaches. So
+// no list that has one beats the closest list, which has none.
+fn breaches_at(distance: Distance, furthest: Distance) -> Int {
+  if distance > furthest { 13 } else if distance > 0 { 1 } else { 0 }
 }
 
 // An offer, and what ordering it adds to a score.
@@ -64,7 +72,8 @@ fn Lots.max(self, other: Lots) -> Lots {
   Lots { base: max(@base, other.base), peak: max(@peak, other.peak) }
 }
 
-type Content = month(position: OpenPosition, keep_limits: Bool) | parts(List<Node>)
+// If limits are to be kept, `furthest` is how far outside them the month may be left.
+type Content = month(position: OpenPosition, furthest: Distance?) | parts(List<Node>)
 
 type Node {
   content: Content,
@@ -75,7 +84,7 @@ type Node {
   with_more_base: List<Score?> = [],
 }
 
-fn Node.new(period: Period, portfolio: Portfolio, goals: Goals) -> Node {
+fn Node.new(period: Period, portfolio: Portfolio, goals: Goals, usual: [MonthBalance]) -> Node {
   base = choice_of(Product { shape: :base, period }, portfolio, goals)
   peak = choice_of(Product { shape: :peak, period }, portfolio, goals)
   if portfolio.months.first_where(forecast => period == :month(forecast.month)) is some(forecast) {
@@ -85,11 +94,12 @@ fn Node.new(period: Period, portfolio: Portfolio, goals: Goals) -> Node {
       peak: useful_lots(position, :peak, portfolio, goals),
     }
 
-    return Node { content: :month(position, goals.keep_limits), base, peak, most_useful }
+    furthest = usual.first_where(balanced => balanced.month == forecast.month)?.distance()
+    return Node { content: :month(position, furthest), base, peak, most_useful }
   }
 
   // A month with no forecast gets here too. It has no parts, and so adds nothing to a score.
-  parts = period.parts().map(part => Node(part, portfolio, goals))
+  parts = period.parts().map(part => Node(part, portfolio, goals, usual))
   var most_useful = Lots {}
   for part in parts { most_useful = most_useful.max(part.most_useful) }
   Node { content: :parts(parts), base, peak, most_useful }
@@ -120,8 +130,8 @@ fn Node.start_table(edit self, row_size: Size) {
 // Fills the next row, supposing that this period's own products aren't ordered.
 fn Node.score_content(edit self, run: Run) {
   match edit @content {
-    :month(position, keep_limits) => position.each_fit(run, (at, fit) => {
-      breaches = if keep_limits and position.is_breached_by(fit) { 1 } else { 0 }
+    :month(position, furthest) => position.each_fit(run, (at, fit) => {
+      breaches = if furthest is some(most) { breaches_at(position.distance(fit), most) } else { 0 }
       @row[at] = Score { breaches, mismatch: fit.mismatch }
     })
     :parts(parts) => {
@@ -191,15 +201,44 @@ fn Node.add_orders(edit self, held: Lots, definitions: blocks.Definitions, edit 
   }
 }
 
-fn years_of(portfolio: Portfolio, goals: Goals) -> List<Node> {
+fn years_of(portfolio: Portfolio, goals: Goals, usual: [MonthBalance]) -> List<Node> {
   years = Set.of(portfolio.months.map(forecast => forecast.month.year))
-  years.map(year => Node(:year(year), portfolio, goals))
+  years.map(year => Node(:year(year), portfolio, goals, usual))
+}
+
+// To keep the limits, it needs the months as they'd be without that goal, in `usual`.
+fn search(portfolio: Portfolio, goals: Goals, usual: [MonthBalance]) -> List<Order> {
+  var list = List<Order>(), years = years_of(portfolio, goals, usual)
+  for edit year in years { year.add_orders(Lots {}, portfolio.definitions, edit list) }
+  list
+}
+
+fn closest_orders(portfolio: Portfolio, min_gain: Gain) -> List<Order> {
+  search(portfolio, Goals { min_gain }, usual: [])
 }
 
 // Each period's orders come before those of its parts.
 pub fn best_orders(portfolio: Portfolio, goals: Goals) -> List<Order> {
-  var list = List<Order>(), years = years_of(portfolio, goals)
-  for edit year in years { year.add_orders(Lots {}, portfolio.definitions, edit list) }
+  claim if goals.keep_limits {
+    every at, usual in balance.with_orders(portfolio, closest_orders(portfolio, goals.min_gain)) {
+      balance.with_orders(portfolio, result)[at].energy_outside_limits()
+        <= usual.energy_outside_limits()
+    }
+  } else {
+    identical(result, closest_orders(portfolio, goals.min_gain))
+  }
+
+  closest = closest_orders(portfolio, goals.min_gain)
+  if not goals.keep_limits { return closest }
+
+  usual = balance.with_orders(portfolio, closest)
+  list = search(portfolio, goals, usual)
+  for at, month in balance.with_orders(portfolio, list) {
+    if month.distance() > usual[at].distance() {
+      panic("the closest list worsens no month, so the best one can't")
+    }
+  }
+
   list
 }
 
@@ -219,10 +258,14 @@ fn Node.steps_per_row(self, row_size: Int) -> Int {
   inside + steps_per_offer * offers * row_size
 }
 
-pub fn may_take_minutes(portfolio: Portfolio, goals: Goals) -> Bool {
-  steps = years_of(portfolio, goals).sum(year => {
+fn search_steps(portfolio: Portfolio, goals: Goals) -> i128 {
+  years_of(portfolio, goals, usual: []).sum(year => {
     i128(year.most_useful.base + 1) * year.steps_per_row(year.most_useful.peak + 1)
   })
+}
 
+pub fn may_take_minutes(portfolio: Portfolio, goals: Goals) -> Bool {
+  var steps = search_steps(portfolio, Goals { ..goals, keep_limits: false })
+  if goals.keep_limits { steps += search_steps(portfolio, goals) }
   steps > steps_in_half_minute
 }

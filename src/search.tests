@@ -1,5 +1,5 @@
-import ./coverage
 import ./fixtures { block, period_of, portfolio_of, product, weekday_peak }
+import ./units { Power }
 
 // Offers all 34 products of 2028 at one price.
 fn with_all_prices(take given: Portfolio) -> Portfolio {
@@ -104,6 +104,29 @@ test "two months are brought within their limits while a third only comes nearer
   expect planned(given, Goals { keep_limits: true }) == ["9 base 2028-Q4"]
 }
 
+// One lot of 4 MW would bring June within its limits, and take April from about 2 MW under to about
+// 2 MW over.
+fn rescue_with(first_hour: Power) -> List<Text> {
+  var given = portfolio_of("2028-04", "2028-06", hour => match hour.date.month {
+    4 => 2
+    5 => 0
+    else => 4
+  })
+
+  given.definitions.base_lot = 4
+  given.prices[product("base 2028-Q2")] = 80
+  given.months[0].demand[0].power = first_hour
+  given.months[1].demand[0].power = 3000
+  given.months[1].limits = coverage.Limits { min: 0, max: 1000 }
+  expect planned(given).is_empty()
+  planned(given, Goals { keep_limits: true })
+}
+
+test "a month may cross its limits and be as far outside, but no further" {
+  expect rescue_with(first_hour: each(2, 2.001)) == ["1 base 2028-Q2"]
+  expect rescue_with(first_hour: 1.999).is_empty()
+}
+
 test "a long search is foreseen, and one shape alone is quick" {
   var given = portfolio_of("2028-02", "2028-02", _ => 50_000)
   expect may_take_minutes(with_all_prices(given), Goals {})
@@ -119,4 +142,12 @@ test "a long search is foreseen when all the products are on offer" {
   given.definitions.base_lot = 0.1
   given.definitions.peak_lot = 0.1
   expect may_take_minutes(with_all_prices(given), Goals {})
+}
+
+// With no lower limit, the second search is just as long as the first.
+test "both searches of --keep-limits count towards a long one" {
+  var given = with_all_prices(portfolio_of("2028-02", "2028-02", _ => 25_000))
+  given.months[0].limits = coverage.Limits { min: 0, max: 110 }
+  expect not may_take_minutes(given, Goals {})
+  expect may_take_minutes(given, Goals { keep_limits: true })
 }
