@@ -1,5 +1,5 @@
-import ./fixtures { block, period_of, portfolio_of, product, weekday_peak }
-import ./units { Power }
+import ./fixtures { block, peak_between, period_of, portfolio_of, product, weekday_peak }
+import ./units { Mw, Power }
 
 // Offers all 34 products of 2028 at one price.
 fn with_all_prices(take given: Portfolio) -> Portfolio {
@@ -31,6 +31,51 @@ test "years, quarters and months are stacked" {
   })
 
   expect planned(with_all_prices(given)) == ["10 base 2028", "5 base 2028-Q1", "2 base 2028-01"]
+}
+
+test "a month may take over a thousand lots of both shapes" {
+  var given =
+    portfolio_of("2028-02", "2028-02", hour => if weekday_peak().has(hour) { 2700 } else { 1200 })
+  given.prices[product("base 2028-02")] = 96.25
+  given.prices[product("peak 2028-02")] = 119.35
+  expect planned(given) == ["1200 base 2028-02", "1500 peak 2028-02"]
+}
+
+// The demand is just what some orders deliver, and only their products are on offer. So no other
+// list fits it exactly, and no model is needed.
+test "a large exact fit is found, for either shape and any stack of years, quarters and months" {
+  set_time_limit(120s)
+  shape = each(Shape.all)
+  (year, quarter, month) = (each(0, 70_001), each(0, 66_003), each(0, 68_007))
+
+  // Most parts need more than the period around them, whose amount is then only right if it allows
+  // for their orders.
+  levels = [
+    ("2028", year),
+    ("2028-Q2", quarter),
+    ("2028-Q3", quarter),
+    ("2028-Q4", quarter),
+    ("2028-10", month),
+    ("2028-11", month),
+  ]
+  wanted = levels.filter(((_, lots)) => lots > 0)
+  stack = wanted.map(((period, lots)) => block("{shape.name} {period}", Mw(lots)))
+  var given =
+    portfolio_of("2028-01", "2028-12", hour => blocks.delivery(stack, hour, weekday_peak()))
+  for bought in stack { given.prices[bought.product] = 80 }
+  expect planned(given) == wanted.map(((period, lots)) => "{lots} {shape.name} {period}")
+}
+
+test "a lower limit is reached by any one product, even if that takes thousands of lots" {
+  set_time_limit(120s)
+  name = "{each("base", "peak")} {each("2028", "2028-Q1", "2028-02")}"
+  var given = portfolio_of("2028-01", "2028-12", hour => if hour.start == 12 { 240_000 } else { 0 })
+  given.definitions.peak_hours = peak_between(8, 20, last_weekday: 7)
+  for edit month in given.months { month.limits = coverage.Limits { min: 0, max: 110 } }
+  given.months[1].limits = coverage.Limits { min: 90, max: 110 }
+  given.prices[product(name)] = 80
+  lots = if name.starts_with("base") { 9000 } else { 18_000 }  // 90% of a mean of 10,000 MW
+  expect planned(given, Goals { keep_limits: true }) == ["{lots} {name}"]
 }
 
 test "price decides between lists that are as good and as short" {

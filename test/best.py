@@ -174,6 +174,23 @@ def check(seed, top_mw, keep_limits):
     assert ours == best, (seed, top_mw, keep_limits, ours, best)
 
 
+def check_exact_fit():
+    """Demands just what twelve large orders deliver, so that no other list fits as well."""
+    periods = ["2028", "2028-Q1", "2028-Q2", "2028-Q3", "2028-02", "2028-03"]
+    products = [(shape, period) for period in periods for shape in SHAPES]
+    wanted = {product: 1101 + 7 * at for at, product in enumerate(products)}
+    case = Case(0, top_mw=1, keep_limits=False)
+    case.lot, case.existing = dict.fromkeys(SHAPES, 1000), 0
+    case.prices, case.rows = dict.fromkeys(products, 8000), []
+    for month in months_in("2028"):
+        base, peak = lots_in(month, wanted)
+        case.rows += [f"{name},{base + is_peak * peak}" for name, is_peak in hours_of(month)]
+    ours = case.planned_lots(keep_limits=False)
+    assert ours == wanted, ours
+
+
+check_exact_fit()
+
 # An argument sets how many cases of each kind there are.
 for seed in range(int(sys.argv[1]) if len(sys.argv) > 1 else 4):
     check(seed, top_mw=100, keep_limits=False)
