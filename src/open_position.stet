@@ -31,10 +31,13 @@ fn Curve.mismatch(self, supply: Mw, hours_covered: Size) -> Mwh {
 // Returns the least supply that covers more than half of the hours. From there on, more power adds
 // surplus in more hours than it removes shortage.
 fn covers_most(needs: [Mw]) -> Mw {
+  claim needs.is_empty() or 2 * needs.count(need => need <= result) > needs.size
+
   if needs.is_empty() { 0 } else { max(needs.sorted()[needs.size / 2], 0) }
 }
 
 pub type OpenPosition { peak: Curve, off_peak: Curve, forecast: Mwh, existing: Mwh, limits: Limits }
+  claim @forecast >= 0
 
 pub fn OpenPosition.new(month: MonthForecast, portfolio: Portfolio) -> OpenPosition {
   peak_hours = portfolio.definitions.peak_hours
@@ -63,10 +66,19 @@ fn OpenPosition.needs_during(self, shape: Shape) -> List<Mw> {
 }
 
 // More than this much of one shape only adds mismatch, however much of the other the month gets.
-pub fn OpenPosition.most_useful(self, shape: Shape) -> Mw { covers_most(@needs_during(shape)) }
+pub fn OpenPosition.most_useful(self, shape: Shape) -> Mw {
+  spec needs = if shape is :base { @peak.needs + @off_peak.needs } else { @peak.needs }
+  claim needs.size == 0 or 2 * needs.count(need => need <= result) > needs.size
+
+  covers_most(@needs_during(shape))
+}
 
 // This much of one shape lifts the month to its lower limit by itself.
 pub fn OpenPosition.enough_for_limit(self, shape: Shape) -> Mw {
+  spec count = @peak.needs.size + if shape is :base { @off_peak.needs.size } else { 0 }
+  claim count == 0
+    or (@existing.units + result.units * count) * 10_000 >= @forecast.units * @limits.min.units
+
   hours = @needs_during(shape).size
   missing = @limits.least_allowed(@forecast) - @existing
   if hours == 0 or missing <= 0 { 0 } else { Mw.units(missing.units.ceil_div(hours)) }

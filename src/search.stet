@@ -61,6 +61,8 @@ fn Choice.best(self, as_is: Score, edit with_more: Score?) -> Score {
 
 // Returns none if that many lots can't be ordered.
 fn order_score(choice: Choice?, lots: Int) -> Score? {
+  claim (result is none) == (lots != 0 and choice is none)
+
   if lots == 0 { return Score {} }
   chosen = try choice
   chosen.per_order.plus(Score { cost: chosen.lot_cost * lots })
@@ -85,6 +87,16 @@ type Node {
 }
 
 fn Node.new(period: Period, portfolio: Portfolio, goals: Goals, usual: [MonthBalance]) -> Node {
+  // A period looks as far as any of its months needs.
+  claim match result.content {
+    :month(open, _) => result.most_useful.base >= useful_lots(open, :base, portfolio, goals)
+      and result.most_useful.peak >= useful_lots(open, :peak, portfolio, goals)
+    :parts(inside) => every part in inside {
+      result.most_useful.base >= part.most_useful.base
+        and result.most_useful.peak >= part.most_useful.peak
+    }
+  }
+
   base = choice_of(Product { shape: :base, period }, portfolio, goals)
   peak = choice_of(Product { shape: :peak, period }, portfolio, goals)
   if portfolio.months.first_where(forecast => period == :month(forecast.month)) is some(forecast) {
@@ -112,6 +124,12 @@ fn choice_of(product: Product, portfolio: Portfolio, goals: Goals) -> Choice? {
 }
 
 fn useful_lots(position: OpenPosition, shape: Shape, portfolio: Portfolio, goals: Goals) -> Int {
+  claim if any product, _ in portfolio.prices { product.shape == shape } {
+    kw = result * portfolio.definitions.lot(shape).units
+    kw >= position.most_useful(shape).units
+      and (not goals.keep_limits or kw >= position.enough_for_limit(shape).units)
+  }
+
   if not portfolio.prices.any((product, _) => product.shape == shape) { return 0 }
 
   var power = position.most_useful(shape)
@@ -156,15 +174,74 @@ fn Node.allow_own_orders(edit self) {
   }
 }
 
+// Returns the best of the row's first `size` amounts of peak, with `base` lots of this period's
+// own.
+fn Node.best_in_row(self, base: Int, size: Size) -> (Score, Lots)? {
+  require size <= @row.size
+  claim if result is some((score, lots)) {
+    lots.base == base
+      and order_score(@base, base) is some(for_base)
+      and order_score(@peak, lots.peak) is some(for_peak)
+      and score == @row[lots.peak].plus(for_base).plus(for_peak)
+  }
+
+  claim every peak in 0..size {
+    if order_score(@base, base) is some(for_base) and order_score(@peak, peak) is some(for_peak) {
+      result is some((score, _)) and score <= @row[peak].plus(for_base).plus(for_peak)
+    }
+  }
+
+  base_order = try order_score(@base, base)
+  var best: (Score, Lots)? = none
+  for peak in reverse 0..size {
+    peak_order = order_score(@peak, peak) else continue
+    score = @row[peak].plus(base_order).plus(peak_order)
+    if best is some((lowest, _)) and lowest <= score { continue }
+    best = (score, Lots { base, peak })
+  }
+
+  best
+}
+
+// Says that `base` lots were tried with up to `most_peak`, and that nothing there beat `best`.
+spec fn was_row_no_better(base: Int, most_peak: Int, best: Score?) -> Bool {
+  any Node.best_in_row(_, tried, size) returned found {
+    tried == base
+      and size > max(most_peak, 0)
+      and if found is some((score, _)) { best is some(lowest) and lowest <= score }
+  }
+}
+
 // Returns the best amounts of this period's own products, if the longer periods hold `held`.
 fn Node.best_lots(edit self, held: Lots, definitions: blocks.Definitions) -> Lots {
+  // Every useful amount is tried, however large, and none scores better than the result.
+  claim any Node.best_in_row(_, _, _) returned some((chosen, own)) {
+    own == result and every total in held.base..=max(old @most_useful.base, held.base) {
+      was_row_no_better(total - held.base, old @most_useful.peak - held.peak, chosen)
+    }
+  }
+
+  // The amounts that are tried have been scored.
+  claim before Node.best_in_row(_, more, count) {
+    any Node.score_content(_, run) returned _ {
+      run.base.units == definitions.base_lot.units * (held.base + more)
+        and run.first_peak.units == definitions.peak_lot.units * held.peak
+        and run.size == count
+    }
+  }
+
   most = @most_useful.max(held)
   size = most.peak - held.peak + 1
   peak_lot = definitions.peak_lot
   @start_table(size)
 
   var best: (Score, Lots)? = none
-  for base in reverse held.base..=most.base {
+  for base in reverse held.base..most.base + 1 {
+    invariant best is none or any Node.best_in_row(_, _, _) returned kept { kept == best }
+    invariant every done in base..most.base + 1 {
+      was_row_no_better(done - held.base, size - 1, best?.0)
+    }
+
     @score_content(Run {
       base: definitions.base_lot * base,
       first_peak: peak_lot * held.peak,
@@ -172,15 +249,10 @@ fn Node.best_lots(edit self, held: Lots, definitions: blocks.Definitions) -> Lot
       size,
     })
 
-    base_order = order_score(@base, base - held.base) else continue
-
     // A full tie goes to the first that's seen, which has the most in the longer product.
-    for peak in reverse 0..size {
-      peak_order = order_score(@peak, peak) else continue
-      score = @row[peak].plus(base_order).plus(peak_order)
-      if best is some((lowest, _)) and lowest <= score { continue }
-      best = (score, Lots { base: base - held.base, peak })
-    }
+    found = @best_in_row(base - held.base, size) else continue
+    if best is some((lowest, _)) and lowest <= found.0 { continue }
+    best = found
   }
 
   (_, lots) = best else panic("ordering nothing is always possible")
