@@ -64,8 +64,8 @@ before the flags, and with `--hourly` they go only there.
 
 Time grows with the square of the load in lots. With all 34 products on offer, a year at 1,000 lots
 takes about 1 s, at 5,000 about 20 s, and at 13,000 nearly three minutes and 30 MB. Fewer products
-are quicker, and `--keep-limits` takes about three times as long. It warns before a search that may
-take minutes, which `slow/warning.py tmp/main` checks against the clock.
+are quicker, and `--keep-limits`, which searches twice, takes about four times as long. It warns
+before a search that may take minutes, which `slow/warning.py tmp/main` checks against the clock.
 
 ## What's proved, and what's tested
 
@@ -82,6 +82,12 @@ Proved, for every run that finishes:
 - **Flags.** A month's limits are its own in limits.csv, or else its quarter's, or else its year's.
   Its row is marked UNDER exactly when it's below them, and OVER exactly when it's above. Such a
   month always gets a warning, and never exit code 0.
+- **What was left out.** Each purchase and limit with no month in the forecast is named on standard
+  error, and so is each March and October of the forecast that has no clock change.
+- **The search's reach.** A month's bound on lots of a shape that has a price is enough to cover
+  most of the hours that the search has for it, and with `--keep-limits` to reach its lower limit. A
+  longer period's bound is at least its parts'. In choosing a period's lots, the search tries every
+  amount of base and peak up to that bound, however large, and keeps the one that scores best.
 - **Orders.** An order's power is a whole number of lots. Its MWh are that power times its hours,
   and its cost is within half a cent of its price times its MWh.
 - **The output.** Once the input is accepted, the plan for that folder and those options is printed
@@ -91,17 +97,22 @@ Proved, for every run that finishes:
 Checked on every run: each order has its product's listed price and lot size, delivers only in
 months that have a forecast, and has as many hours as its block delivers in. It's proved to follow
 that an order's MWh are what it delivers hour by hour, and that the orders' MWh add up to the
-months' proposed energy.
+months' proposed energy. With `--keep-limits`, it's also checked that no month is further outside
+its limits than in the plan without the option.
 
 Only tested:
-- That the plan is the best one. The search is exact by design. It's compared with trying every
-  order list in about 2,200 cases of up to five products and three lots of demand, and with a plain
-  search in 240 cases of up to all the products and 20 lots (6 with `--keep-limits`). Both have
-  forecasts that cross a year's end, and limits that differ by month or rule out 100%. test/best.py
-  adds eight years of up to 100 lots (50 with `--keep-limits`). No test shows that the plan for a
-  larger load is the best.
+- That the plan is the best one: that the scores are right, nothing beyond the bounds is better, and
+  the chosen lots become the orders. It's compared with trying every order list in about 2,200 cases
+  of up to five products and three lots of demand, and with a plain search in 240 cases of up to all
+  the products and 20 lots (6 with `--keep-limits`). Both have forecasts that cross a year's end,
+  and limits that differ by month or rule out 100%. test/best.py adds eight years of up to 100 lots
+  (50 with `--keep-limits`). Larger loads are tested where the answer is known beforehand, for
+  years, quarters and months: with over 66,000 lots in each order of one shape, over 1,100 in each
+  of both, and up to 18,000 to reach a lower limit.
 - What comes before the proofs: finding a file in the folder, splitting it into rows, and reading
   the dates, periods, numbers and names in its cells. So is that valid input is accepted.
 - What comes after them: the other cells of each row, the total rows, the mismatch line, the
   warnings' words, and how numbers and tables are written. test/audit.py works out the figures in
   the summary and in `--hourly` again, from the files and the lots that were ordered.
+- The rest about what was left out: the line on prices, that the summary has the lines too, and that
+  they have each name once, in order, and no others.
