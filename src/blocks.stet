@@ -42,7 +42,7 @@ pub fn Product.delivers_in(self, hour: Hour, peak: PeakHours) -> Bool {
   @period.has(hour.date.year_month()) and (@shape is :base or peak.has(hour))
 }
 
-// An amount of one product, whether it's already bought or only proposed.
+// An amount of one product, whether it's already traded or only proposed. A sale is negative.
 pub data Block { product: Product, power: Mw }
 
 pub fn delivery(blocks: [Block], hour: Hour, peak: PeakHours) -> Mw {

@@ -1,4 +1,4 @@
-// A month's coverage is the energy bought for it, as a share of its forecast.
+// A month's coverage is the net energy bought for it, as a share of its forecast.
 import ./units { Mwh }
 
 pub type Percent = Decimal(2)
@@ -15,6 +15,9 @@ pub fn Limits.status(self, bought: Mwh, forecast: Mwh) -> Status {
   // Whatever the rule, power that nobody needs is flagged, and so is demand with nothing bought.
   claim if forecast == 0 and bought > 0 { result is :over }
   claim if forecast > 0 and bought == 0 and @min > 0 { result is :under }
+
+  // So is a month that has sold more than it bought.
+  claim if bought < 0 { result is :under }
 
   // A perfect cover isn't, unless the limits rule it out.
   claim if bought == forecast and @min <= 100 <= @max { result is :within }

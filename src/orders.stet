@@ -4,7 +4,7 @@ part proofs/orders
 import ./blocks { Block, PeakHours, Product }
 import ./calendar { Hour }
 import ./portfolio { Demand, Portfolio }
-import ./units { Eur, LotSize, Mwh, Price, for_one_hour }
+import ./units { LotSize, Mwh, Price, for_one_hour }
 
 pub data Offer { product: Product, lot: LotSize, price: Price, hours: Int }
 
@@ -73,11 +73,12 @@ pub fn Order.energy(self) -> Mwh {
   for_one_hour(@block().power) * @offer.hours
 }
 
-pub fn Order.cost(self) -> Eur {
+// Past trades can add up to any amount, so an order's cost may not fit in a Eur.
+pub fn Order.cents(self) -> i128 {
   // It's within half a cent of the exact cost.
   spec exact = @offer.price.units * @kwh()
-  claim exact - 500 <= result.units * 1000 <= exact + 500
+  claim exact - 500 <= result * 1000 <= exact + 500
 
-  Eur.units(@offer.price.units).mul(@energy(), :half_up)
-    else panic("the ranges of Power and Price keep a year's cost in range")
+  cost = i128(@offer.price.units) * @energy().units
+  (cost + if cost < 0 { -500 } else { 500 }) / 1000
 }

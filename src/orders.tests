@@ -1,5 +1,5 @@
 import ./fixtures { portfolio_of, product }
-import ./units { EurPerMwh }
+import ./units { Eur, EurPerMwh }
 
 test "a product needs a price, and a forecast for all of its months" {
   var given = portfolio_of("2028-02", "2028-06", _ => 10)
@@ -20,8 +20,8 @@ test "an order's cost counts the short day, and is rounded once" {
   given.prices[product("base 2028-03")] = 80.05
   offer = offer_for(product("base 2028-03"), given) else panic("it has a price")
   order = Order { offer, lots: 3 }
-  expect order.energy() == 222.9    // 0.3 MW for 743 hours
-  expect order.cost() == 17_843.15  // from 17,843.145
+  expect order.energy() == 222.9     // 0.3 MW for 743 hours
+  expect order.cents() == 1_784_315  // from 17,843.145 EUR
 }
 
 test "a peak order has the peak hours, and half a cent is rounded away from zero" {
@@ -31,5 +31,5 @@ test "a peak order has the peak hours, and half a cent is rounded away from zero
   given.prices[product("peak 2028-02")] = price
   offer = offer_for(product("peak 2028-02"), given) else panic("it has a price")
   order = Order { offer, lots: 1 }
-  expect (offer.hours, order.energy(), order.cost()) == (21 * 12, 31.5, cost)
+  expect (offer.hours, order.energy(), order.cents()) == (21 * 12, 31.5, i128(cost.units))
 }

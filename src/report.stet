@@ -82,12 +82,11 @@ fn order_rows(list: [Order]) -> List<List<Text>> {
   for order in list { rows.push(order_row(order)) }
 
   energy = list.sum(order => order.energy())
-  cents = list.sum(order => i128(order.cost().units))
+  cents = list.sum(order => order.cents())
   rows.push(["Total", "", "", "", amount(energy), "", euros(cents)])
   rows
 }
 
-// One order's cost fits in a Eur, but the total of many years may not.
 fn euros(cents: i128) -> Text {
   (sign, size) = if cents < 0 { ("-", -cents) } else { ("", cents) }
   "{sign}{size / 100}.{Int(size % 100).zero_pad(2)}".with_commas()
@@ -101,7 +100,7 @@ fn order_row(order: Order) -> List<Text> {
     order.offer.hours.with_commas(),
     amount(order.energy()),
     amount(order.offer.price),
-    amount(order.cost()),
+    euros(order.cents()),
   ]
 }
 
@@ -153,9 +152,9 @@ fn energy_cells(label: Str, totals: Totals) -> List<Text> {
 
 // A breach is rounded away from its limit, so that a flagged month never seems to be on it.
 table rounding(status: Status) -> Round {
-  :under  => :down
+  :under  => :floor
   :within => :half_up
-  :over   => :up
+  :over   => :ceiling
 }
 
 // There's no percentage if the forecast is zero, or so near zero that the number won't fit.

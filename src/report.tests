@@ -47,6 +47,12 @@ test "the smallest breach shows in the percentage" {
 test "a month with no demand has no percentage, but can be flagged" {
   expect cover_and_flag(0, 0) == "n/a "
   expect cover_and_flag(0, 1) == "n/a OVER"
+  expect cover_and_flag(0, -1) == "n/a UNDER"
+}
+
+test "a negative cover is rounded away from the limit too" {
+  expect cover_and_flag(3, -1) == "-33.34% UNDER"
+  expect cover_and_flag(1000, -0.001) == "-0.01% UNDER"
 }
 
 test "the largest amounts that can be read don't overflow" {
@@ -65,6 +71,14 @@ test "nor does the total cost of eleven such years" {
   for edit month in given.months { month.limits = coverage.Limits { min: 1000, max: 1000 } }
   expect summary(Plan(given, Goals { keep_limits: true }), given)
     .contains(" 96,432,000,000,000,000.00\n")
+}
+
+test "nor does buying back any number of the largest past sales" {
+  var given = portfolio_of("2028-01", "2028-12", _ => 0)
+  given.definitions.base_lot = 1_000_000
+  given.existing = List.filled(200, block("base 2028", -1_000_000))
+  given.prices[product("base 2028")] = 100_000
+  expect summary(Plan(given), given).count(" 175,680,000,000,000,000.00\n") == 2
 }
 
 test "a total is written like any other cost" (cost: Eur) {

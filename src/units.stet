@@ -7,6 +7,7 @@ pub type EurPerMwh = Decimal(2)
 // The ranges of what's read. They keep sums from overflowing, and are far above any real value:
 // all of Germany draws under 100,000 MW.
 pub type Power = Mw where 0 <= it <= 1_000_000
+pub type TradedPower = Mw where -1_000_000 <= it <= 1_000_000  // A sale is negative.
 pub type LotSize = Mw where 0.001 <= it <= 1_000_000
 pub type Price = EurPerMwh where -100_000 <= it <= 100_000
 

@@ -4,7 +4,7 @@ import time { YearMonth }
 import ../blocks { Block, Definitions, PeakHours, Product, Shape }
 import ../coverage { Limit, Limits }
 import ../period { Period }
-import ../units { LotSize, Power, Price }
+import ../units { LotSize, Price, TradedPower }
 import ./forecast { ClockTime }
 import ./sheet { Sheet }
 
@@ -158,7 +158,7 @@ pub fn read_prices(sheet: Sheet) -> Map<Product, Price> {
   prices
 }
 
-data PurchaseRow { block: Shape, period: Period, mw: Power }
+data PurchaseRow { block: Shape, period: Period, mw: TradedPower }
 PurchaseRow is csv.Csv
 
 pub fn read_purchases(sheet: Sheet) -> List<Block> {

@@ -76,6 +76,14 @@ test "a product may have been bought several times" {
     == [block("base 2028", 2), block("base 2028", 0.25)]
 }
 
+fn purchases(rows: Str) -> List<Block> { read_purchases(sheet_of("block,period,mw", rows)) }
+
+test "a negative purchase is a past sale" {
+  expect purchases("peak,2028,-1000000") == [block("peak 2028", -1_000_000)]
+  expect refusal(purchases, "peak,2028,{each("-", "")}1000000.001")
+    == "line 2: mw must be -1000000 to 1000000"
+}
+
 test "the narrowest period's limits apply" {
   limits = limits_of("2028-Q1,80,120\n2028-02,95,100\n2028,50,150")
   expect ["2028-01", "2028-02", "2028-04", "2029-02"].map(
