@@ -4,8 +4,8 @@ import ./blocks { Block, Definitions, PeakHours, Product, Shape }
 import ./calendar { ClockChange, ClockChanges, Hour }
 import ./coverage { Limits }
 import ./period { Period }
-import ./portfolio { Demand, MonthForecast, Portfolio }
-import ./units { Mw, Power }
+import ./portfolio { Demand, MonthForecast, Portfolio, Prices }
+import ./units { Mw, Power, Price }
 
 pub fn day(text: Str) -> Date { Date.parse(text) else panic("not a date") }
 pub fn month_of(text: Str) -> YearMonth { YearMonth.parse(text) else panic("not a month") }
@@ -26,6 +26,9 @@ pub fn product(name: Str) -> Product {
 }
 
 pub fn block(name: Str, power: Mw) -> Block { Block { product: product(name), power } }
+
+pub fn asking(ask: Price) -> Prices { Prices { ask, bid: none } }
+pub fn bidding(bid: Price) -> Prices { Prices { ask: none, bid } }
 
 pub fn peak_between(from: Int, to: Int, last_weekday: Int) -> PeakHours {
   var peak = PeakHours { weekdays: [false; 7], hours: [false; 24] }

@@ -24,7 +24,7 @@ pub spec fn hours_delivered(product: Product, portfolio: Portfolio) -> Int {
 }
 
 pub spec fn is_on_offer(offer: Offer, portfolio: Portfolio) -> Bool {
-  portfolio.prices.get(offer.product) == offer.price
+  portfolio.prices.get(offer.product)?.ask == offer.price
     and offer.lot == match offer.product.shape {
       :base => portfolio.definitions.base_lot
       :peak => portfolio.definitions.peak_lot
@@ -37,9 +37,10 @@ pub spec fn is_on_offer(offer: Offer, portfolio: Portfolio) -> Bool {
 pub fn offer_for(product: Product, portfolio: Portfolio) -> Offer? {
   claim if result is some(offer) { offer.product == product and is_on_offer(offer, portfolio) }
   claim (result is not none)
-    == (portfolio.prices.has(product) and portfolio.has_forecast_for(product.period))
+    == (portfolio.prices.get(product)?.ask is not none
+      and portfolio.has_forecast_for(product.period))
 
-  price = try portfolio.prices.get(product)
+  price = try portfolio.prices.get(product)?.ask
   if not portfolio.has_forecast_for(product.period) { return none }
   lot = portfolio.definitions.lot(product.shape)
   Offer { product, lot, price, hours: delivery_hours(product, portfolio) }

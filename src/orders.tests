@@ -1,10 +1,10 @@
-import ./fixtures { portfolio_of, product }
+import ./fixtures { asking, portfolio_of, product }
 import ./units { Eur, EurPerMwh }
 
 test "a product needs a price, and a forecast for all of its months" {
   var given = portfolio_of("2028-02", "2028-06", _ => 10)
   for name in ["base 2028", "base 2028-Q1", "base 2028-Q2", "base 2028-07"] {
-    given.prices[product(name)] = 80
+    given.prices[product(name)] = asking(80)
   }
 
   expect offer_for(product("base 2028-Q2"), given)?.hours == 91 * 24
@@ -17,7 +17,7 @@ test "a product needs a price, and a forecast for all of its months" {
 test "an order's cost counts the short day, and is rounded once" {
   var given = portfolio_of("2028-03", "2028-03", _ => 10)
   given.definitions.base_lot = 0.1
-  given.prices[product("base 2028-03")] = 80.05
+  given.prices[product("base 2028-03")] = asking(80.05)
   offer = offer_for(product("base 2028-03"), given) else panic("it has a price")
   order = Order { offer, lots: 3 }
   expect order.energy() == 222.9     // 0.3 MW for 743 hours
@@ -28,7 +28,7 @@ test "a peak order has the peak hours, and half a cent is rounded away from zero
   var given = portfolio_of("2028-02", "2028-03", _ => 10)
   given.definitions.peak_lot = 0.125
   (price, cost) = each((EurPerMwh(0.01), Eur(0.32)), (EurPerMwh(-0.01), Eur(-0.32)))
-  given.prices[product("peak 2028-02")] = price
+  given.prices[product("peak 2028-02")] = asking(price)
   offer = offer_for(product("peak 2028-02"), given) else panic("it has a price")
   order = Order { offer, lots: 1 }
   expect (offer.hours, order.energy(), order.cents()) == (21 * 12, 31.5, i128(cost.units))

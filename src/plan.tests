@@ -4,7 +4,7 @@
 import random
 import ./balance { Totals }
 import ./coverage { Limits, Percent }
-import ./fixtures { block, peak_between, portfolio_of, product }
+import ./fixtures { asking, block, peak_between, portfolio_of, product }
 import ./units { EurPerMwh, Mw }
 
 // Months are numbered on from January 2028, so 0 is December 2027 and 13 is January 2029.
@@ -177,7 +177,7 @@ fn random_case(seed: Int, draw: Draw, quote_count: Size) -> (Portfolio, Market) 
 
   quotes = rng.sample(quotes, min(quotes.size, quote_count))
   for quote in quotes {
-    given.prices[product(quote.name)] = EurPerMwh.units(quote.price)
+    given.prices[product(quote.name)] = asking(EurPerMwh.units(quote.price))
   }
 
   var months = List<Month>()
@@ -370,7 +370,7 @@ test "the cheapest way to buy any three monthly levels is found" {
   })
 
   for quote in quotes {
-    given.prices[product(quote.name)] = EurPerMwh.units(quote.price)
+    given.prices[product(quote.name)] = asking(EurPerMwh.units(quote.price))
   }
 
   months = List.filled_by(3, month => {

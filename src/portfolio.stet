@@ -9,11 +9,14 @@ import ./units { Power, Price }
 pub data Demand { hour: Hour, power: Power }
 pub data MonthForecast { month: YearMonth, demand: List<Demand>, limits: Limits }
 
+// The trader pays `ask` to buy, and gets `bid` for selling. Without one, that trade isn't possible.
+pub data Prices { ask: Price?, bid: Price? }
+
 pub data Portfolio {
   months: List<MonthForecast>,
   definitions: Definitions,
   existing: List<Block>,
-  prices: Map<Product, Price>,
+  prices: Map<Product, Prices>,
   limit_periods: List<Period>,  // All that have limits, whether or not a month is judged by them.
   clock_changes: ClockChanges,
 }

@@ -1,4 +1,4 @@
-import ./fixtures { block, portfolio_of, product, weekday_peak }
+import ./fixtures { asking, block, portfolio_of, product, weekday_peak }
 import ./search { Goals }
 import ./units { Eur, Mw, Power }
 
@@ -6,9 +6,9 @@ test "the summary has the orders, the months and the flags" {
   var given =
     portfolio_of("2028-02", "2028-03", hour => if weekday_peak().has(hour) { 14 } else { 9.75 })
   given.existing = [block("base 2028", 6)]
-  given.prices[product("base 2028-03")] = 80
-  given.prices[product("peak 2028-03")] = 100.5
-  given.prices[product("base 2028-Q1")] = 70
+  given.prices[product("base 2028-03")] = asking(80)
+  given.prices[product("peak 2028-03")] = asking(100.5)
+  given.prices[product("base 2028-Q1")] = asking(70)
 
   // February has 252 peak hours and 444 others, and March has 276 and 467.
   expect summary(Plan(given), given) == """
@@ -58,7 +58,7 @@ test "a negative cover is rounded away from the limit too" {
 test "the largest amounts that can be read don't overflow" {
   var given = portfolio_of("2028-01", "2028-12", _ => 1_000_000)
   given.definitions.base_lot = 1_000_000
-  given.prices[product("base 2028")] = 100_000
+  given.prices[product("base 2028")] = asking(100_000)
   for edit month in given.months { month.limits = coverage.Limits { min: 1000, max: 1000 } }
   expect summary(Plan(given, Goals { keep_limits: true }), given)
     .contains(" 8,784,000,000,000,000.00\n")
@@ -67,7 +67,7 @@ test "the largest amounts that can be read don't overflow" {
 test "nor does the total cost of eleven such years" {
   var given = portfolio_of("2030-01", "2040-12", _ => 1_000_000)
   given.definitions.base_lot = 1_000_000
-  for year in 2030..=2040 { given.prices[product("base {year}")] = 100_000 }
+  for year in 2030..=2040 { given.prices[product("base {year}")] = asking(100_000) }
   for edit month in given.months { month.limits = coverage.Limits { min: 1000, max: 1000 } }
   expect summary(Plan(given, Goals { keep_limits: true }), given)
     .contains(" 96,432,000,000,000,000.00\n")
@@ -77,7 +77,7 @@ test "nor does buying back any number of the largest past sales" {
   var given = portfolio_of("2028-01", "2028-12", _ => 0)
   given.definitions.base_lot = 1_000_000
   given.existing = List.filled(200, block("base 2028", -1_000_000))
-  given.prices[product("base 2028")] = 100_000
+  given.prices[product("base 2028")] = asking(100_000)
   expect summary(Plan(given), given).count(" 175,680,000,000,000,000.00\n") == 2
 }
 

@@ -124,13 +124,19 @@ fn choice_of(product: Product, portfolio: Portfolio, goals: Goals) -> Choice? {
 }
 
 fn useful_lots(position: OpenPosition, shape: Shape, portfolio: Portfolio, goals: Goals) -> Int {
-  claim if any product, _ in portfolio.prices { product.shape == shape } {
+  claim if any product, prices in portfolio.prices {
+    product.shape == shape and prices.ask is not none
+  } {
     kw = result * portfolio.definitions.lot(shape).units
     kw >= position.most_useful(shape).units
       and (not goals.keep_limits or kw >= position.enough_for_limit(shape).units)
   }
 
-  if not portfolio.prices.any((product, _) => product.shape == shape) { return 0 }
+  if not portfolio.prices.any(
+    (product, prices) => product.shape == shape and prices.ask is not none
+  ) {
+    return 0
+  }
 
   var power = position.most_useful(shape)
   if goals.keep_limits { power = max(power, position.enough_for_limit(shape)) }

@@ -1,11 +1,13 @@
-import ./fixtures { block, peak_between, period_of, portfolio_of, product, weekday_peak }
+import ./fixtures {
+  asking, bidding, block, peak_between, period_of, portfolio_of, product, weekday_peak,
+}
 import ./units { Mw, Power }
 
 // Offers all 34 products of 2028 at one price.
 fn with_all_prices(take given: Portfolio) -> Portfolio {
   quarters = period_of("2028").parts()
   for period in quarters + quarters.flat_map(quarter => quarter.parts()) + [period_of("2028")] {
-    for shape in Shape.all { given.prices[Product { shape, period }] = 80 }
+    for shape in Shape.all { given.prices[Product { shape, period }] = asking(80) }
   }
 
   given
@@ -19,7 +21,7 @@ test "steady demand takes two yearly orders, even if the quarters are cheaper" {
   var given = with_all_prices(
     portfolio_of("2028-01", "2028-12", hour => if weekday_peak().has(hour) { 14 } else { 10 })
   )
-  given.prices[product("base 2028")] = 99
+  given.prices[product("base 2028")] = asking(99)
   expect planned(given) == ["10 base 2028", "4 peak 2028"]
 }
 
@@ -36,8 +38,8 @@ test "years, quarters and months are stacked" {
 test "a month may take over a thousand lots of both shapes" {
   var given =
     portfolio_of("2028-02", "2028-02", hour => if weekday_peak().has(hour) { 2700 } else { 1200 })
-  given.prices[product("base 2028-02")] = 96.25
-  given.prices[product("peak 2028-02")] = 119.35
+  given.prices[product("base 2028-02")] = asking(96.25)
+  given.prices[product("peak 2028-02")] = asking(119.35)
   expect planned(given) == ["1200 base 2028-02", "1500 peak 2028-02"]
 }
 
@@ -62,7 +64,7 @@ test "a large exact fit is found, for either shape and any stack of years, quart
   stack = wanted.map(((period, lots)) => block("{shape.name} {period}", Mw(lots)))
   var given =
     portfolio_of("2028-01", "2028-12", hour => blocks.delivery(stack, hour, weekday_peak()))
-  for bought in stack { given.prices[bought.product] = 80 }
+  for bought in stack { given.prices[bought.product] = asking(80) }
   expect planned(given) == wanted.map(((period, lots)) => "{lots} {shape.name} {period}")
 }
 
@@ -73,7 +75,7 @@ test "a lower limit is reached by any one product, even if that takes thousands 
   given.definitions.peak_hours = peak_between(8, 20, last_weekday: 7)
   for edit month in given.months { month.limits = coverage.Limits { min: 0, max: 110 } }
   given.months[1].limits = coverage.Limits { min: 90, max: 110 }
-  given.prices[product(name)] = 80
+  given.prices[product(name)] = asking(80)
   lots = if name.starts_with("base") { 9000 } else { 18_000 }  // 90% of a mean of 10,000 MW
   expect planned(given, Goals { keep_limits: true }) == ["{lots} {name}"]
 }
@@ -85,17 +87,26 @@ test "price decides between lists that are as good and as short" {
     else => 10
   }))
 
-  given.prices[product("base 2028-Q1")] = 79.99
+  given.prices[product("base 2028-Q1")] = asking(79.99)
   expect planned(given) == ["10 base 2028-Q1", "2 base 2028-01", "1 base 2028-02"]
-  given.prices[product("base 2028-Q1")] = 80.01
+  given.prices[product("base 2028-Q1")] = asking(80.01)
   expect planned(given) == ["12 base 2028-01", "11 base 2028-02", "10 base 2028-03"]
 }
 
 test "nothing is ordered if it would only turn shortage into as much surplus, or add surplus" {
   var given = with_all_prices(portfolio_of("2028-01", "2028-12", _ => 10))
   given.existing = [block("base 2028", each(9.5, 10, 30))]
-  given.prices[product("base 2028")] = -5
+  given.prices[product("base 2028")] = asking(-5)
   expect planned(given).is_empty()
+}
+
+test "what only has a bid isn't bought, and doesn't lengthen the search" {
+  var given = portfolio_of("2028-02", "2028-03", _ => 50_000)
+  given.prices[product("base 2028-02")] = asking(80)
+  given.prices[product("base 2028-03")] = bidding(80)
+  given.prices[product("peak 2028-03")] = bidding(80)
+  expect not may_take_minutes(given, Goals {})
+  expect planned(given) == ["50000 base 2028-02"]
 }
 
 test "a rare spike isn't bought" {
@@ -105,13 +116,13 @@ test "a rare spike isn't bought" {
 
 test "a forecast may run into another year" {
   var given = portfolio_of("2027-12", "2028-03", _ => 5)
-  given.prices[product("base 2027-12")] = 80
+  given.prices[product("base 2027-12")] = asking(80)
   expect planned(with_all_prices(given)) == ["5 base 2027-12", "5 base 2028-Q1"]
 }
 
 test "keeping the limits may take more than the best fit would" {
   var given = portfolio_of("2028-02", "2028-02", hour => if hour.start == 12 { 171 } else { 3 })
-  given.prices[product("base 2028-02")] = 80
+  given.prices[product("base 2028-02")] = asking(80)
   expect planned(given) == ["3 base 2028-02"]
   expect planned(given, Goals { keep_limits: true }) == ["9 base 2028-02"]  // 90% of a mean of 10
 }
@@ -119,7 +130,7 @@ test "keeping the limits may take more than the best fit would" {
 test "one more lot is bought if a lower limit is missed by a kilowatt-hour" {
   var given = portfolio_of("2028-02", "2028-02", hour => if hour.start == 12 { 171 } else { 3 })
   given.months[0].demand[0].power = 3.001
-  given.prices[product("base 2028-02")] = 80
+  given.prices[product("base 2028-02")] = asking(80)
   expect planned(given, Goals { keep_limits: true }) == ["10 base 2028-02"]
 }
 
@@ -127,7 +138,7 @@ test "two months aren't ruined to bring one within its limits" {
   var given =
     portfolio_of("2028-04", "2028-06", hour => if hour.date.month == 4 { 20 } else { 10.5 })
   for edit month in given.months { month.limits = coverage.Limits { min: 97, max: 103 } }
-  given.prices[product("base 2028-Q2")] = 68.75
+  given.prices[product("base 2028-Q2")] = asking(68.75)
   expect planned(given, Goals { keep_limits: each(false, true) }) == ["11 base 2028-Q2"]
 }
 
@@ -136,7 +147,7 @@ test "a month isn't taken outside its limits to bring two within theirs" {
     if hour.date.month > 4 and hour.start == 12 { 171 } else { 3 }
   })
 
-  given.prices[product("base 2028-Q2")] = 68.75
+  given.prices[product("base 2028-Q2")] = asking(68.75)
   expect planned(given, Goals { keep_limits: true }) == ["3 base 2028-Q2"]
 }
 
@@ -145,7 +156,7 @@ test "two months are brought within their limits while a third only comes nearer
     if hour.start != 12 { 3 } else if hour.date.month < 12 { 171 } else { 411 }
   })
 
-  given.prices[product("base 2028-Q4")] = 91.2
+  given.prices[product("base 2028-Q4")] = asking(91.2)
   expect planned(given, Goals { keep_limits: true }) == ["9 base 2028-Q4"]
 }
 
@@ -159,7 +170,7 @@ fn rescue_with(first_hour: Power) -> List<Text> {
   })
 
   given.definitions.base_lot = 4
-  given.prices[product("base 2028-Q2")] = 80
+  given.prices[product("base 2028-Q2")] = asking(80)
   given.months[0].demand[0].power = first_hour
   given.months[1].demand[0].power = 3000
   given.months[1].limits = coverage.Limits { min: 0, max: 1000 }
@@ -175,7 +186,7 @@ test "a month may cross its limits and be as far outside, but no further" {
 test "a long search is foreseen, and one shape alone is quick" {
   var given = portfolio_of("2028-02", "2028-02", _ => 50_000)
   expect may_take_minutes(with_all_prices(given), Goals {})
-  given.prices[product("base 2028-02")] = 80
+  given.prices[product("base 2028-02")] = asking(80)
   expect not may_take_minutes(given, Goals {})
   expect planned(given) == ["50000 base 2028-02"]
 }

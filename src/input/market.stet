@@ -4,6 +4,7 @@ import time { YearMonth }
 import ../blocks { Block, Definitions, PeakHours, Product, Shape }
 import ../coverage { Limit, Limits }
 import ../period { Period }
+import ../portfolio { Prices }
 import ../units { LotSize, Price, TradedPower }
 import ./forecast { ClockTime }
 import ./sheet { Sheet }
@@ -129,30 +130,43 @@ pub fn read_definitions(sheet: Sheet) -> Definitions {
   Definitions { base_lot, peak_lot, peak_hours }
 }
 
-data PriceRow { block: Shape, period: Period, eur_per_mwh: Price }
+data PriceRow { block: Shape, period: Period, eur_per_mwh: Price?, bid_eur_per_mwh: Price? }
 PriceRow is csv.Csv
 
-pub fn read_prices(sheet: Sheet) -> Map<Product, Price> {
-  // Every row's price is kept for its product, and there are no others.
+fn price_rows(sheet: Sheet) -> List<(Int, PriceRow)> {
+  sheet.rows<PriceRow>(optional: ["bid_eur_per_mwh"])
+}
+
+pub fn read_prices(sheet: Sheet) -> Map<Product, Prices> {
+  // Every row's prices are kept for its product, and there are no others.
   claim if succeeds {
-    every (_, row) in sheet.rows<PriceRow>() {
-      result.get(Product { shape: row.block, period: row.period }) == row.eur_per_mwh
+    every (_, row) in price_rows(sheet) {
+      result.get(Product { shape: row.block, period: row.period })
+        == Prices { ask: row.eur_per_mwh, bid: row.bid_eur_per_mwh }
     }
   }
 
   claim if succeeds {
     every product, _ in result {
-      any (_, row) in sheet.rows<PriceRow>() {
+      any (_, row) in price_rows(sheet) {
         row.block == product.shape and row.period == product.period
       }
     }
   }
 
-  var prices = Map<Product, Price>()
-  for (line, row) in sheet.rows<PriceRow>() {
+  var prices = Map<Product, Prices>()
+  for (line, row) in price_rows(sheet) {
     product = Product { shape: row.block, period: row.period }
     if prices.has(product) { fail sheet.problem_at(line, "{product} is listed twice") }
-    prices[product] = row.eur_per_mwh
+    if row.eur_per_mwh is none and row.bid_eur_per_mwh is none {
+      fail sheet.problem_at(line, "eur_per_mwh is empty, and there's no bid_eur_per_mwh")
+    }
+
+    if row.eur_per_mwh is some(ask) and row.bid_eur_per_mwh is some(bid) and bid > ask {
+      fail sheet.problem_at(line, "bid_eur_per_mwh is above eur_per_mwh")
+    }
+
+    prices[product] = Prices { ask: row.eur_per_mwh, bid: row.bid_eur_per_mwh }
   }
 
   prices

@@ -1,4 +1,4 @@
-import ../fixtures { block, month_of, product, weekday_peak }
+import ../fixtures { asking, bidding, block, month_of, product, weekday_peak }
 import ./sheet { BadInput }
 
 fn sheet_of(header: Str, rows: Str) -> Sheet { Sheet { name: "a.csv", text: "{header}\n{rows}" } }
@@ -7,7 +7,7 @@ fn definitions(rows: Str) -> Definitions {
   read_definitions(sheet_of("block,days,hours,lot_mw", rows))
 }
 
-fn prices(rows: Str) -> Map<Product, Price> {
+fn prices(rows: Str) -> Map<Product, Prices> {
   read_prices(sheet_of("block,period,eur_per_mwh", rows))
 }
 
@@ -65,10 +65,37 @@ test "unclear definitions are refused" {
 }
 
 test "a product has one price, which may be negative" {
-  expect prices("peak,2028-Q1,-3.5") == Map.of_pairs([(product("peak 2028-Q1"), -3.5)])
+  expect prices("peak,2028-Q1,-3.5") == Map.of_pairs([(product("peak 2028-Q1"), asking(-3.5))])
   expect refusal(prices, "base,2028,80\nbase,2028,81") == "line 3: base 2028 is listed twice"
   expect refusal(prices, "base,Cal-28,80")
     == "line 2: period must be written like 2028, 2028-Q2 or 2028-05"
+}
+
+fn with_bids(rows: Str) -> Map<Product, Prices> {
+  read_prices(sheet_of("block,period,eur_per_mwh, Bid_EUR_per_MWh", rows))
+}
+
+test "a product may have a buying price, a bid or both" {
+  expect with_bids("base,2028,80, \npeak,2028,,-3.55\nbase,2029,70,70\npeak,2029,0,-0.01").values()
+    == [asking(80), bidding(-3.55), Prices { ask: 70, bid: 70 }, Prices { ask: 0, bid: -0.01 }]
+}
+
+test "a row with no price, or with a bid above its buying price, is refused" {
+  neither = "line 2: eur_per_mwh is empty, and there's no bid_eur_per_mwh"
+  expect refusal(with_bids, "base,2028,,") == neither
+  expect refusal(prices, "base,2028,") == neither
+  expect refusal(with_bids, "base,2028,1,1\nbase,2082,{each("90,90.01", "-2,-1")}")
+    == "line 3: bid_eur_per_mwh is above eur_per_mwh"
+  expect refusal(with_bids, "base,2028,80,\nbase,2028,,79") == "line 3: base 2028 is listed twice"
+}
+
+test "both prices have the same range and form" {
+  (cell, rule) = each(
+    ("-100000.01", "must be -100000 to 100000"),
+    ("1.005", "must be a number with at most 2 decimal places"),
+  )
+  expect refusal(with_bids, "base,2028,{cell},") == "line 2: eur_per_mwh {rule}"
+  expect refusal(with_bids, "base,2028,,{cell}") == "line 2: bid_eur_per_mwh {rule}"
 }
 
 test "a product may have been bought several times" {

@@ -20,13 +20,14 @@ fn Sheet.header_fit(self, columns: [Text], separator: csv.Separator) -> Int {
   columns.count(column => header.row.map(column_name).has(column))
 }
 
-// Checks that the header has all of `columns`. Any other heading gets a number in front, since
-// csv's reader refuses one that's repeated.
-fn Sheet.text_for(self, columns: [Text], separator: csv.Separator) -> Text {
+// Checks that the header has all of `columns` that aren't `optional`. Any other heading gets a
+// number in front, since csv's reader refuses one that's repeated.
+fn Sheet.text_for(self, columns: [Text], optional: [Str], separator: csv.Separator) -> Text {
   var header = csv.reader(@text, separator)
   _ = header.next()
   names = header.row.map(column_name)
   for column in columns {
+    if optional.has(column) { continue }
     if not names.has(column) { fail @problem("the header has no column {column}") }
   }
 
@@ -42,18 +43,19 @@ fn Sheet.text_for(self, columns: [Text], separator: csv.Separator) -> Text {
 
 // Returns each row with its line number. A German spreadsheet writes semicolons and decimal commas.
 // The header decides both, so that 1.500 is never guessed to be one number or the other.
-pub fn Sheet.rows<T: csv.Csv + Owned>(self) -> List<(Int, T)> {
+pub fn Sheet.rows<T: csv.Csv + Owned>(self, optional: [Str] = []) -> List<(Int, T)> {
   columns = csv.column_names<T>()
   is_german = @header_fit(columns, ';') >= @header_fit(columns, ',')
   separator: csv.Separator = if is_german { ';' } else { ',' }
   options = csv.RecordOptions {
+    allow_missing: optional,
     trim_cells: true,
     decimal_mark: if is_german { :comma } else { :point },
   }
 
   var rows = List<(Int, T)>()
   {
-    text = @text_for(columns, separator)
+    text = @text_for(columns, optional, separator)
     var reader = csv.named_reader(text, separator)
     reader.rename_columns(column_name)
     while reader.next() {
