@@ -3,16 +3,28 @@ part proofs/orders
 
 import ./blocks { Block, PeakHours, Product }
 import ./calendar { Hour }
-import ./portfolio { Demand, Portfolio }
-import ./units { LotSize, Mwh, Price, for_one_hour }
+import ./portfolio { Demand, Portfolio, Side }
+import ./units { LotSize, Mw, Mwh, Price, for_one_hour }
 
-pub data Offer { product: Product, lot: LotSize, price: Price, hours: Int }
+pub data Offer { product: Product, side: Side, lot: LotSize, price: Price, hours: Int }
+
+// What one lot adds to the hours in which it delivers.
+pub spec fn Offer.kw(self) -> Int {
+  if @side is :sell { -@lot.units } else { @lot.units }
+}
+
+fn Offer.lot_power(self) -> Mw {
+  match @side {
+    :buy => @lot
+    :sell => -@lot
+  }
+}
 
 // In thousandths of a cent, which needs no rounding.
 pub fn Offer.exact_lot_cost(self) -> i128 {
-  claim result == @lot.units * @hours * @price.units
+  claim result == @kw() * @hours * @price.units
 
-  i128(@lot.units) * @hours * @price.units
+  i128(@lot_power().units) * @hours * @price.units
 }
 
 // How many of the forecast's hours a product delivers in.
@@ -24,7 +36,11 @@ pub spec fn hours_delivered(product: Product, portfolio: Portfolio) -> Int {
 }
 
 pub spec fn is_on_offer(offer: Offer, portfolio: Portfolio) -> Bool {
-  portfolio.prices.get(offer.product)?.ask == offer.price
+  portfolio.prices.get(offer.product) is some(prices)
+    and match offer.side {
+      :buy => prices.ask == offer.price
+      :sell => prices.bid == offer.price
+    }
     and offer.lot == match offer.product.shape {
       :base => portfolio.definitions.base_lot
       :peak => portfolio.definitions.peak_lot
@@ -33,17 +49,20 @@ pub spec fn is_on_offer(offer: Offer, portfolio: Portfolio) -> Bool {
     and offer.hours == hours_delivered(offer.product, portfolio)
 }
 
-// A product can be bought if it has a price, and there's a forecast for all of its months.
-pub fn offer_for(product: Product, portfolio: Portfolio) -> Offer? {
-  claim if result is some(offer) { offer.product == product and is_on_offer(offer, portfolio) }
-  claim (result is not none)
-    == (portfolio.prices.get(product)?.ask is not none
-      and portfolio.has_forecast_for(product.period))
+// A product can be traded one way if it has a price for that, and there's a forecast for all of its
+// months.
+pub fn offer_for(product: Product, side: Side, portfolio: Portfolio) -> Offer? {
+  claim if result is some(offer) {
+    offer.product == product and offer.side == side and is_on_offer(offer, portfolio)
+  }
 
-  price = try portfolio.prices.get(product)?.ask
+  spec has_price = portfolio.prices.get(product)?.to(side) is not none
+  claim (result is not none) == (has_price and portfolio.has_forecast_for(product.period))
+
+  price = try portfolio.prices.get(product)?.to(side)
   if not portfolio.has_forecast_for(product.period) { return none }
   lot = portfolio.definitions.lot(product.shape)
-  Offer { product, lot, price, hours: delivery_hours(product, portfolio) }
+  Offer { product, side, lot, price, hours: delivery_hours(product, portfolio) }
 }
 
 fn delivery_hours(product: Product, portfolio: Portfolio) -> Int {
@@ -57,15 +76,15 @@ pub type LotCount = Int where it >= 1
 pub data Order { offer: Offer, lots: LotCount }
 
 pub fn Order.block(self) -> Block {
-  claim result.product == @offer.product and result.power.units == @offer.lot.units * @lots
+  claim result.product == @offer.product and result.power.units == @offer.kw() * @lots
 
-  Block { product: @offer.product, power: @offer.lot * @lots }
+  Block { product: @offer.product, power: @offer.lot_power() * @lots }
 }
 
-pub spec fn Order.kwh(self) -> Int { @offer.lot.units * @lots * @offer.hours }
+pub spec fn Order.kwh(self) -> Int { @offer.kw() * @lots * @offer.hours }
 
 pub spec fn Order.kw_in(self, hour: Hour, peak: PeakHours) -> Int {
-  if @offer.product.delivers_in(hour, peak) { @offer.lot.units * @lots } else { 0 }
+  if @offer.product.delivers_in(hour, peak) { @offer.kw() * @lots } else { 0 }
 }
 
 pub fn Order.energy(self) -> Mwh {

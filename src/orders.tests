@@ -1,4 +1,5 @@
-import ./fixtures { asking, portfolio_of, product }
+import ./fixtures { asking, bidding, block, portfolio_of, product }
+import ./portfolio { Prices }
 import ./units { Eur, EurPerMwh }
 
 test "a product needs a price, and a forecast for all of its months" {
@@ -7,9 +8,10 @@ test "a product needs a price, and a forecast for all of its months" {
     given.prices[product(name)] = asking(80)
   }
 
-  expect offer_for(product("base 2028-Q2"), given)?.hours == 91 * 24
+  expect offer_for(product("base 2028-Q2"), :buy, given)?.hours == 91 * 24
   expect offer_for(
     product(each("base 2028", "base 2028-Q1", "base 2028-07", "peak 2028-Q2")),
+    :buy,
     given,
   ) is none
 }
@@ -18,7 +20,7 @@ test "an order's cost counts the short day, and is rounded once" {
   var given = portfolio_of("2028-03", "2028-03", _ => 10)
   given.definitions.base_lot = 0.1
   given.prices[product("base 2028-03")] = asking(80.05)
-  offer = offer_for(product("base 2028-03"), given) else panic("it has a price")
+  offer = offer_for(product("base 2028-03"), :buy, given) else panic("it has a price")
   order = Order { offer, lots: 3 }
   expect order.energy() == 222.9     // 0.3 MW for 743 hours
   expect order.cents() == 1_784_315  // from 17,843.145 EUR
@@ -29,7 +31,24 @@ test "a peak order has the peak hours, and half a cent is rounded away from zero
   given.definitions.peak_lot = 0.125
   (price, cost) = each((EurPerMwh(0.01), Eur(0.32)), (EurPerMwh(-0.01), Eur(-0.32)))
   given.prices[product("peak 2028-02")] = asking(price)
-  offer = offer_for(product("peak 2028-02"), given) else panic("it has a price")
+  offer = offer_for(product("peak 2028-02"), :buy, given) else panic("it has a price")
   order = Order { offer, lots: 1 }
   expect (offer.hours, order.energy(), order.cents()) == (21 * 12, 31.5, i128(cost.units))
+}
+
+test "a sale needs a bid, and a forecast for all of its months" {
+  var given = portfolio_of("2028-02", "2028-03", _ => 10)
+  given.prices[product("base 2028-02")] = asking(80)
+  given.prices[product("base 2028-Q1")] = bidding(80)
+  expect offer_for(product(each("base 2028-02", "base 2028-Q1")), :sell, given) is none
+}
+
+test "a sale has negative power and energy, and costs minus its bid for each MWh" {
+  var given = portfolio_of("2028-03", "2028-03", _ => 10)
+  given.definitions.base_lot = 0.1
+  given.prices[product("base 2028-03")] = Prices { ask: 99, bid: 80.05 }
+  offer = offer_for(product("base 2028-03"), :sell, given) else panic("it has a bid")
+  order = Order { offer, lots: 3 }
+  expect order.block() == block("base 2028-03", -0.3)
+  expect order.energy() == -222.9 and order.cents() == -1_784_315
 }

@@ -19,7 +19,9 @@ pub fn Plan.new(portfolio: Portfolio, goals: Goals = Goals {}) -> Plan {
     == result.months.sum(month => month.hours.sum(hour => hour.proposed.units))
 
   proposed = search.best_orders(portfolio, goals)
-  if proposed.any(order => orders.offer_for(order.offer.product, portfolio) != order.offer) {
+  if proposed.any(
+    order => orders.offer_for(order.offer.product, order.offer.side, portfolio) != order.offer
+  ) {
     panic("the search proposed something that isn't on offer")
   }
 

@@ -9,8 +9,17 @@ import ./units { Power, Price }
 pub data Demand { hour: Hour, power: Power }
 pub data MonthForecast { month: YearMonth, demand: List<Demand>, limits: Limits }
 
+pub type Side = buy | sell
+
 // The trader pays `ask` to buy, and gets `bid` for selling. Without one, that trade isn't possible.
 pub data Prices { ask: Price?, bid: Price? }
+
+pub fn Prices.to(self, side: Side) -> Price? {
+  match side {
+    :buy => @ask
+    :sell => @bid
+  }
+}
 
 pub data Portfolio {
   months: List<MonthForecast>,

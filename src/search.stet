@@ -118,7 +118,7 @@ fn Node.new(period: Period, portfolio: Portfolio, goals: Goals, usual: [MonthBal
 }
 
 fn choice_of(product: Product, portfolio: Portfolio, goals: Goals) -> Choice? {
-  offer = try orders.offer_for(product, portfolio)
+  offer = try orders.offer_for(product, :buy, portfolio)
   per_order = Score { mismatch: goals.min_gain, orders: 1 }
   Choice { offer, per_order, lot_cost: offer.exact_lot_cost() }
 }

@@ -9,7 +9,7 @@ pub proof fn energy_is_delivered(order: Order, portfolio: Portfolio) {
   claim order.kwh()
     == portfolio.months.sum(month => month.demand.sum(demand => order.kw_in(demand.hour, peak)))
 
-  kw = order.offer.lot.units * order.lots
+  kw = order.offer.kw() * order.lots
   prove every month in portfolio.months {
     month.demand.sum(demand => order.kw_in(demand.hour, peak))
       == kw * month.demand.count(demand => order.offer.product.delivers_in(demand.hour, peak))
@@ -27,7 +27,7 @@ pub proof fn energy_is_delivered(order: Order, portfolio: Portfolio) {
 
 proof fn flat_delivery(order: Order, hours: [Demand], peak: PeakHours) {
   claim hours.sum(demand => order.kw_in(demand.hour, peak))
-    == order.offer.lot.units * order.lots
+    == order.offer.kw() * order.lots
       * hours.count(demand => order.offer.product.delivers_in(demand.hour, peak))
 }
 
