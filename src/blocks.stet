@@ -1,9 +1,15 @@
-// What can be bought, and when it delivers.
+// What can be traded, and when it delivers.
+import time { YearMonth }
 import ./calendar { Hour }
 import ./period { Period }
 import ./units { LotSize, Mw }
 
 pub type Shape = base | peak
+
+pub fn Shape.other(self) -> Shape {
+  if self is :base { :peak } else { :base }
+}
+
 pub data Product { shape: Shape, period: Period }
 
 pub Product is Shown {
@@ -55,4 +61,10 @@ pub fn delivery(blocks: [Block], hour: Hour, peak: PeakHours) -> Mw {
   }
 
   total
+}
+
+pub fn net_power(blocks: [Block], shape: Shape, month: YearMonth) -> Mw {
+  blocks
+    .filter(block => block.product.shape == shape and block.product.period.has(month))
+    .sum(block => block.power)
 }

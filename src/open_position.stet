@@ -58,33 +58,42 @@ pub fn OpenPosition.new(month: MonthForecast, portfolio: Portfolio) -> OpenPosit
   }
 }
 
-fn OpenPosition.needs_during(self, shape: Shape) -> List<Mw> {
+fn OpenPosition.hours_of(self, shape: Shape) -> Int {
   match shape {
-    :base => @peak.needs + @off_peak.needs
-    :peak => @peak.needs
+    :base => @peak.needs.size + @off_peak.needs.size
+    :peak => @peak.needs.size
   }
 }
 
-// More than this much of one shape only adds mismatch, however much of the other the month gets.
-pub fn OpenPosition.most_useful(self, shape: Shape) -> Mw {
-  spec needs = if shape is :base { @peak.needs + @off_peak.needs } else { @peak.needs }
+// More than this much of one shape only adds mismatch, so long as no more than `other_sold` of the
+// other is sold.
+pub fn OpenPosition.most_useful(self, shape: Shape, other_sold: Mw) -> Mw {
+  spec in_peak = @peak.needs.map(need => need + other_sold)
+  spec needs = if shape is :base { in_peak + @off_peak.needs } else { in_peak }
   claim needs.size == 0 or 2 * needs.count(need => need <= result) > needs.size
 
-  covers_most(@needs_during(shape))
+  peak_needs = @peak.needs.map(need => need + other_sold)
+  match shape {
+    :base => covers_most(peak_needs + @off_peak.needs)
+    :peak => covers_most(peak_needs)
+  }
 }
 
-// This much of one shape lifts the month to its lower limit by itself.
-pub fn OpenPosition.enough_for_limit(self, shape: Shape) -> Mw {
+// This much of one shape lifts the month to its lower limit, after `other_sold` of the other is
+// sold.
+pub fn OpenPosition.enough_for_limit(self, shape: Shape, other_sold: Mw) -> Mw {
   spec count = @peak.needs.size + if shape is :base { @off_peak.needs.size } else { 0 }
-  claim count == 0
-    or (@existing.units + result.units * count) * 10_000 >= @forecast.units * @limits.min.units
+  spec other_count = @peak.needs.size + if shape is :base { 0 } else { @off_peak.needs.size }
+  spec left = @existing.units - other_sold.units * other_count
+  claim count == 0 or (left + result.units * count) * 10_000 >= @forecast.units * @limits.min.units
 
-  hours = @needs_during(shape).size
-  missing = @limits.least_allowed(@forecast) - @existing
+  hours = @hours_of(shape)
+  sold = for_one_hour(other_sold) * @hours_of(shape.other())
+  missing = @limits.least_allowed(@forecast) - @existing + sold
   if hours == 0 or missing <= 0 { 0 } else { Mw.units(missing.units.ceil_div(hours)) }
 }
 
-// How well some new purchases suit a month. `bought` includes the existing ones.
+// How well some new trades suit a month. `bought` is net, and includes the existing ones.
 pub data Fit { mismatch: Mwh, bought: Mwh }
 
 pub fn OpenPosition.distance(self, fit: Fit) -> Distance { @limits.distance(fit.bought, @forecast) }

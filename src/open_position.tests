@@ -32,10 +32,12 @@ test "a fit agrees with the hourly balance" (pattern: [Small; 5], bought: Small,
     == peaks.map(peak => Totals(balanced(given, base, peak).hours).bought())
 }
 
-test "more than is useful adds mismatch" (pattern: [Small; 5], bought: Small, other: Small) {
+test "more than is useful adds mismatch" (pattern: [Small; 5], bought: Small, more: Small) {
   given = october(pattern, bought)
   position = OpenPosition(given.months[0], given)
-  (base, peak) = (position.most_useful(:base), position.most_useful(:peak))
+  sold: Mw = each(0, 7.5)
+  other = more - sold
+  (base, peak) = (position.most_useful(:base, sold), position.most_useful(:peak, sold))
   expect mismatch_by_hour(given, base + 0.001, other) > mismatch_by_hour(given, base, other)
   expect mismatch_by_hour(given, other, peak + 0.001) > mismatch_by_hour(given, other, peak)
 }
@@ -44,8 +46,10 @@ test "what's enough for the lower limit is just enough" (pattern: [Small; 5], mi
   var given = october(pattern, bought: 0.5)
   given.months[0].limits = Limits { min, max: 1000 }
   position = OpenPosition(given.months[0], given)
-  (base, peak) = (position.enough_for_limit(:base), position.enough_for_limit(:peak))
-  expect balanced(given, base, 0).status() != :under and balanced(given, 0, peak).status() != :under
-  expect base == 0 or balanced(given, base - 0.001, 0).status() == :under
-  expect peak == 0 or balanced(given, 0, peak - 0.001).status() == :under
+  sold: Mw = each(0, 0.4)
+  (base, peak) = (position.enough_for_limit(:base, sold), position.enough_for_limit(:peak, sold))
+  expect balanced(given, base, -sold).status() != :under
+  expect balanced(given, -sold, peak).status() != :under
+  expect base == 0 or balanced(given, base - 0.001, -sold).status() == :under
+  expect peak == 0 or balanced(given, -sold, peak - 0.001).status() == :under
 }

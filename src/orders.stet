@@ -1,7 +1,8 @@
 // What's on offer for a forecast, and what an order for it delivers and costs.
 part proofs/orders
 
-import ./blocks { Block, PeakHours, Product }
+import time { YearMonth }
+import ./blocks { Block, PeakHours, Product, Shape }
 import ./calendar { Hour }
 import ./portfolio { Demand, Portfolio, Side }
 import ./units { LotSize, Mw, Mwh, Price, for_one_hour }
@@ -70,6 +71,18 @@ fn delivery_hours(product: Product, portfolio: Portfolio) -> Int {
   portfolio.months.sum(
     month => month.demand.count(demand => product.delivers_in(demand.hour, peak))
   )
+}
+
+// Returns the most lots by which a list may lower a month's holding.
+pub fn sellable_lots(shape: Shape, month: YearMonth, portfolio: Portfolio) -> Int {
+  has_bid = portfolio.prices.any((product, _) => {
+    product.shape == shape
+      and product.period.has(month)
+      and offer_for(product, :sell, portfolio) is not none
+  })
+
+  held = portfolio.holding(shape, month)
+  if has_bid and held > 0 { held.units / portfolio.definitions.lot(shape).units } else { 0 }
 }
 
 pub type LotCount = Int where it >= 1

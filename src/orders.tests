@@ -52,3 +52,20 @@ test "a sale has negative power and energy, and costs minus its bid for each MWh
   expect order.block() == block("base 2028-03", -0.3)
   expect order.energy() == -222.9 and order.cents() == -1_784_315
 }
+
+test "whole lots of a month's own net holding can be sold, if a bid covers the month" {
+  var given = portfolio_of("2028-01", "2028-04", _ => 10)
+  given.definitions.peak_lot = 0.5
+  given.existing = [
+    block("base 2028", 2.5),
+    block("base 2028-02", -0.501),
+    block("base 2028-03", -4),
+    block("peak 2028-03", 7),
+  ]
+  for name in ["base 2028", "base 2028-Q1", "peak 2028-Q1"] {
+    given.prices[product(name)] = bidding(80)
+  }
+
+  expect given.months.map(forecast => sellable_lots(:base, forecast.month, given)) == [2, 1, 0, 0]
+  expect given.months.map(forecast => sellable_lots(:peak, forecast.month, given)) == [0, 0, 14, 0]
+}

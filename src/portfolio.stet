@@ -1,10 +1,10 @@
 // All that the back office supplies, once it's been read and checked.
 import time { YearMonth }
-import ./blocks { Block, Definitions, Product }
+import ./blocks { Block, Definitions, Product, Shape }
 import ./calendar { ClockChanges, Hour }
 import ./coverage { Limits }
 import ./period { Period }
-import ./units { Power, Price }
+import ./units { Mw, Power, Price }
 
 pub data Demand { hour: Hour, power: Power }
 pub data MonthForecast { month: YearMonth, demand: List<Demand>, limits: Limits }
@@ -36,4 +36,9 @@ pub fn Portfolio.has_forecast_for(self, period: Period) -> Bool {
   }
 
   period.months().all(month => @months.any(forecast => forecast.month == month))
+}
+
+// The net power of one shape that past trades deliver in a month.
+pub fn Portfolio.holding(self, shape: Shape, month: YearMonth) -> Mw {
+  blocks.net_power(@existing, shape, month)
 }

@@ -128,8 +128,8 @@ fn useful_lots(position: OpenPosition, shape: Shape, portfolio: Portfolio, goals
     product.shape == shape and prices.ask is not none
   } {
     kw = result * portfolio.definitions.lot(shape).units
-    kw >= position.most_useful(shape).units
-      and (not goals.keep_limits or kw >= position.enough_for_limit(shape).units)
+    kw >= position.most_useful(shape, 0).units
+      and (not goals.keep_limits or kw >= position.enough_for_limit(shape, 0).units)
   }
 
   if not portfolio.prices.any(
@@ -138,8 +138,8 @@ fn useful_lots(position: OpenPosition, shape: Shape, portfolio: Portfolio, goals
     return 0
   }
 
-  var power = position.most_useful(shape)
-  if goals.keep_limits { power = max(power, position.enough_for_limit(shape)) }
+  var power = position.most_useful(shape, 0)
+  if goals.keep_limits { power = max(power, position.enough_for_limit(shape, 0)) }
   power.units.ceil_div(portfolio.definitions.lot(shape).units)
 }
 
