@@ -43,9 +43,9 @@ pub fn Plan.new(portfolio: Portfolio, goals: Goals = Goals {}) -> Plan {
 }
 
 // Keeping the limits leaves no month further outside them, and so flags none that wasn't flagged.
-pub proof fn keeping_limits_harms_no_month(portfolio: Portfolio, min_gain: search.Gain) {
-  claim if Plan(portfolio, Goals { min_gain }) returns usual
-      and Plan(portfolio, Goals { keep_limits: true, min_gain }) returns kept {
+pub proof fn keeping_limits_harms_no_month(portfolio: Portfolio, goals: Goals) {
+  claim if Plan(portfolio, Goals { ..goals, keep_limits: false }) returns usual
+      and Plan(portfolio, Goals { ..goals, keep_limits: true }) returns kept {
     every m, month in kept.months {
       month.energy_outside_limits() <= usual.months[m].energy_outside_limits()
         and (usual.months[m].is_outside_limits() or not month.is_outside_limits())

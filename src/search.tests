@@ -1,6 +1,7 @@
 import ./fixtures {
   asking, bidding, block, peak_between, period_of, portfolio_of, product, weekday_peak,
 }
+import ./portfolio { Prices }
 import ./units { Mw, Power }
 
 // Offers all 34 products of 2028 at one price.
@@ -14,7 +15,9 @@ fn with_all_prices(take given: Portfolio) -> Portfolio {
 }
 
 fn planned(given: Portfolio, goals: Goals = Goals {}) -> List<Text> {
-  best_orders(given, goals).map(order => "{order.lots} {order.offer.product}")
+  best_orders(given, goals).map(order => {
+    "{if order.offer.side is :sell { -order.lots } else { order.lots }} {order.offer.product}"
+  })
 }
 
 test "steady demand takes two yearly orders, even if the quarters are cheaper" {
@@ -206,4 +209,57 @@ test "both searches of --keep-limits count towards a long one" {
   given.months[0].limits = coverage.Limits { min: 0, max: 110 }
   expect not may_take_minutes(given, Goals {})
   expect may_take_minutes(given, Goals { keep_limits: true })
+}
+
+const selling = Goals { sell: true }
+
+fn with_all_bids(take given: Portfolio) -> Portfolio {
+  var market = with_all_prices(given)
+  for listed in market.prices.keys() { market.prices[listed] = Prices { ask: 80, bid: 79 } }
+  market
+}
+
+test "June is sold out of a year that's held, or that the same list buys, but only on request" {
+  var given = with_all_bids(portfolio_of("2028-01", "2028-12", hour => if hour.date.month == 6 {
+    4
+  } else {
+    10
+  }))
+
+  expect planned(given, selling) == ["10 base 2028", "-6 base 2028-06"]
+  given.existing = [block("base 2028", 10)]
+  expect planned(given, selling) == ["-6 base 2028-06"]
+  expect planned(given).is_empty()
+}
+
+test "no more is sold than is held, and one shape never covers a sale of the other" {
+  var given = portfolio_of("2028-02", "2028-02", _ => 0)
+  (shape, other) = each(("base", "peak"), ("peak", "base"))
+  given.definitions.peak_hours = peak_between(0, 20, last_weekday: 7)
+  given.existing = [block("{shape} 2028", 2.999), block("{other} 2028", 10)]
+  given.prices[product("{shape} 2028-02")] = bidding(80)
+  expect planned(given, selling) == ["-2 {shape} 2028-02"]
+}
+
+test "a holding that's below zero needn't be made good, but may not end lower" {
+  var given = portfolio_of("2028-04", "2028-06", hour => if hour.date.month == 6 { 0 } else { 3 })
+  given.existing = [block("base 2028-Q2", 10), block("base 2028-06", -10.25)]
+  given.prices[product("base 2028-Q2")] = bidding(69)
+  expect planned(given, selling).is_empty()
+  given.prices[product("base 2028-06")] = asking(72)
+  expect planned(given, selling) == ["-7 base 2028-Q2", "7 base 2028-06"]
+}
+
+test "peak is bought in place of base, though no hour is short" {
+  var given =
+    portfolio_of("2028-02", "2028-02", hour => if weekday_peak().has(hour) { 10 } else { 2 })
+  given.existing = [block("base 2028", 10)]
+  expect planned(with_all_bids(given), selling) == ["-8 base 2028-02", "8 peak 2028-02"]
+}
+
+test "nothing is traded just for a profit" {
+  var given = with_all_bids(portfolio_of("2028-01", "2028-12", _ => 10))
+  given.existing = [block("base 2028", 10)]
+  given.prices[product("base 2028")] = each(asking(1), bidding(1000))
+  expect planned(given, selling).is_empty()
 }
