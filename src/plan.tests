@@ -4,8 +4,9 @@
 import random
 import ./balance { Totals }
 import ./coverage { Limits, Percent }
-import ./fixtures { asking, block, peak_between, portfolio_of, product }
-import ./units { EurPerMwh, Mw }
+import ./fixtures { block, peak_between, portfolio_of, product }
+import ./portfolio { Prices }
+import ./units { EurPerMwh, Mw, Price }
 
 // Months are numbered on from January 2028, so 0 is December 2027 and 13 is January 2029.
 data Span { first: Int, last: Int }
@@ -38,7 +39,20 @@ const across_2028: List<Span> = [
   month_span(10),
 ]
 
-data Quote { name: Text, is_peak: Bool, span: Span, lot: Int, price: Int }
+data Quote { name: Text, is_peak: Bool, span: Span, lot: Int, price: Int?, bid: Int? = none }
+
+fn Quote.prices(self) -> Prices {
+  Prices { ask: @price.map(cents => price_of(cents)), bid: @bid.map(cents => price_of(cents)) }
+}
+
+fn price_of(cents: Int) -> Price { EurPerMwh.units(cents) }
+
+// Negative lots are sold.
+fn Quote.hourly_cost(self, lots: Int) -> Int {
+  if lots == 0 { return 0 }
+  price = (if lots > 0 { @price } else { @bid }) else panic("it can't be traded that way")
+  lots * @lot * price
+}
 
 // Hours that are alike are counted together, to keep the model quick.
 data HourKind { is_peak: Bool, demand: Int, existing: Int }
@@ -49,9 +63,15 @@ data Month {
   min_percent: Int,
   max_percent: Int,
   usual_distance: Int? = none,  // How far outside its limits it is without --keep-limits.
+  held: [Int; 2] = [0, 0],      // Its net base and peak before any order.
 }
 
-data Market { quotes: List<Quote>, months: List<Month>, top_mw: Int = 3 }
+data Market {
+  quotes: List<Quote>,
+  months: List<Month>,
+  top_mw: Int = 3,
+  short_mw: Int = 0,  // No holding is further below zero than this.
+}
 
 data Outcome {
   mismatch: Int = 0,
@@ -60,18 +80,30 @@ data Outcome {
   flagged: Int = 0,
   distance: Int = 0,  // The energy outside the limits, in hundredths of a kWh.
   worsened: Int = 0,  // The months that are further outside than usual.
+  oversold: Int = 0,  // The holdings that end below zero, and lower than they were.
 }
 
 fn Market.outcome(self, lots: [Int]) -> Outcome {
-  var outcome = Outcome { orders: lots.count(n => n > 0) }
+  var outcome = Outcome { orders: lots.count(n => n != 0) }
   for month in @months {
+    var held = month.held
+    for q, quote in @quotes {
+      if quote.span.has(month.number) {
+        held[if quote.is_peak { 1 } else { 0 }] += lots[q] * quote.lot
+      }
+    }
+
+    for shape, left in held {
+      if left < 0 and left < month.held[shape] { outcome.oversold += 1 }
+    }
+
     var bought = 0, forecast = 0
     for kind, hours in month.kinds {
       var supply = kind.existing
       for q, quote in @quotes {
         if quote.span.has(month.number) and (kind.is_peak or not quote.is_peak) {
           supply += lots[q] * quote.lot
-          outcome.cost += lots[q] * quote.lot * quote.price * hours
+          outcome.cost += quote.hourly_cost(lots[q]) * hours
         }
       }
 
@@ -97,14 +129,29 @@ fn Market.outcome(self, lots: [Int]) -> Outcome {
 // four times as many to reach it.
 fn Market.most_lots(self, is_peak: Bool, goals: Goals) -> Int {
   percent = if goals.keep_limits { @months.map(month => month.min_percent).max() else 0 } else { 0 }
-  max(@top_mw, (@top_mw * percent * if is_peak { 4 } else { 1 }).ceil_div(100)) + 1
+  times = if is_peak and goals.keep_limits { 4 } else { 1 }
+  max(@top_mw, (@top_mw * percent * times).ceil_div(100)) + @short_mw * (times + 1) + 1
+}
+
+// Returns more lots than any month holds, if any may be sold.
+fn Market.most_sold(self, goals: Goals) -> Int {
+  held = @months.map(month => max(month.held[0], month.held[1])).max() else 0
+  if goals.sell { max(held, 0) / 1000 + 1 } else { 0 }
+}
+
+// Lists the amounts of one product that lead from any holding within those bounds to any other.
+fn Market.amounts(self, quote: Quote, goals: Goals) -> List<Int> {
+  reach = @most_lots(quote.is_peak, goals) + @most_sold(goals)
+  least = if goals.sell and quote.bid is not none { -reach } else { 0 }
+  most = if quote.price is none { 0 } else { reach }
+  List.filled_by(most - least + 1, at => least + at)
 }
 
 fn Market.every_outcome(self, goals: Goals) -> List<Outcome> {
   var lists: List<List<Int>> = [[]]
   for quote in @quotes {
-    most_lots = @most_lots(quote.is_peak, goals)
-    lists = lists.flat_map(list => List.filled_by(most_lots + 1, lots => list + [lots]))
+    amounts = @amounts(quote, goals)
+    lists = lists.flat_map(list => amounts.map(lots => list + [lots]))
   }
 
   lists.map(list => @outcome(list))
@@ -117,6 +164,7 @@ data Draw {
   limits: List<(Int, Int)> = [(90, 110)],
   top_mw: Int = 3,
   pattern_count: Size = 3,  // The months share this many daily patterns of demand.
+  has_sales: Bool = false,  // There are bids, past sales and larger holdings.
 }
 
 const any_limits: List<(Int, Int)> = [
@@ -160,6 +208,27 @@ fn random_case(seed: Int, draw: Draw, quote_count: Size) -> (Portfolio, Market) 
     block("peak 2028-Q1", Mw.units(q1_peak)),
   ]
 
+  // Each month trades once more, to hold anything from -1 MW to the top demand.
+  var holdings = List<[Int; 2]>()
+  for number in draw.forecast.first..=draw.forecast.last {
+    var held = [
+      if 1 <= number <= 12 { year_base } else { 0 },
+      if 1 <= number <= 3 { q1_peak } else { 0 },
+    ]
+    if draw.has_sales {
+      for at, shape in ["base", "peak"] {
+        var wanted = 250 * rng.below(4 * draw.top_mw + 5) - 1000
+        if holdings.last() is some(before) and rng.chance(0.6) { wanted = before[at] }
+        given.existing.push(
+          block("{shape} {month_span(number).name()}", Mw.units(wanted - held[at]))
+        )
+        held[at] = wanted
+      }
+    }
+
+    holdings.push(held)
+  }
+
   var quotes = List<Quote>()
   for (shape, lot) in [("base", base_lot), ("peak", peak_lot)] {
     if rng.chance(0.2) { continue }
@@ -176,41 +245,52 @@ fn random_case(seed: Int, draw: Draw, quote_count: Size) -> (Portfolio, Market) 
   }
 
   quotes = rng.sample(quotes, min(quotes.size, quote_count))
-  for quote in quotes {
-    given.prices[product(quote.name)] = asking(EurPerMwh.units(quote.price))
+  for edit quote in quotes {
+    if draw.has_sales and rng.chance(0.75) {
+      spread = [0, 1, 900][rng.below(3)]
+      quote.bid = quote.price.map(price => price - spread)
+      if rng.chance(0.35) { quote.price = none }
+    }
+
+    given.prices[product(quote.name)] = quote.prices()
   }
 
   var months = List<Month>()
   for edit month in given.months {
     number = draw.forecast.first + months.size
+    held = holdings[months.size]
     var kinds = Map<HourKind, Int>()
     for demand in month.demand {
       is_peak = demand.hour.date.weekday() <= last_weekday and from <= demand.hour.start < to
-      var existing = if 1 <= number <= 12 { year_base } else { 0 }
-      if is_peak and 1 <= number <= 3 { existing += q1_peak }
+      existing = held[0] + if is_peak { held[1] } else { 0 }
       kinds.increment(HourKind { is_peak, demand: demand.power.units, existing })
     }
 
     (min_percent, max_percent) = draw.limits[rng.below(draw.limits.size)]
     month.limits = Limits { min: Percent(min_percent), max: Percent(max_percent) }
-    months.push(Month { number, kinds, min_percent, max_percent })
+    months.push(Month { number, kinds, min_percent, max_percent, held })
   }
 
   // What reaches outside the forecast keeps its price, but no list may have it.
   quotes.retain(quote => draw.forecast.covers(quote.span))
-  (given, Market { quotes, months, top_mw: draw.top_mw })
+  (
+    given,
+    Market { quotes, months, top_mw: draw.top_mw, short_mw: if draw.has_sales { 1 } else { 0 } },
+  )
 }
 
 fn Market.lots_of(self, plan: Plan) -> List<Int> {
   @quotes.map(quote => {
-    plan.orders.filter(order => "{order.offer.product}" == quote.name).sum(order => order.lots)
+    plan.orders
+      .filter(order => "{order.offer.product}" == quote.name)
+      .sum(order => if order.offer.side is :sell { -order.lots } else { order.lots })
   })
 }
 
 // Lists that tie may leave different distances, so these come from the program's own usual plan.
 fn Market.set_usual_distances(edit self, given: Portfolio, goals: Goals) {
   if not goals.keep_limits { return }
-  lots = @lots_of(Plan(given, Goals { min_gain: goals.min_gain }))
+  lots = @lots_of(Plan(given, Goals { ..goals, keep_limits: false }))
   for edit month in @months {
     month.usual_distance = Market { quotes: @quotes, months: [month] }.outcome(lots).distance
   }
@@ -225,15 +305,17 @@ fn Market.outcome_of(self, plan: Plan) -> Outcome {
   outcome
 }
 
-type Rank = (Int, Int, Int, Int, Int)
-const zero_rank: Rank = (0, 0, 0, 0, 0)
+type Rank = (Int, Int, Int, Int, Int, Int)
+const zero_rank: Rank = (0, 0, 0, 0, 0, 0)
 
 fn Outcome.rank(self, goals: Goals) -> Rank {
   flagged = if goals.keep_limits { @flagged } else { 0 }
-  (@worsened, flagged, @mismatch + goals.min_gain.units * @orders, @orders, @cost)
+  (@oversold, @worsened, flagged, @mismatch + goals.min_gain.units * @orders, @orders, @cost)
 }
 
-fn plus(a: Rank, b: Rank) -> Rank { (a.0 + b.0, a.1 + b.1, a.2 + b.2, a.3 + b.3, a.4 + b.4) }
+fn plus(a: Rank, b: Rank) -> Rank {
+  (a.0 + b.0, a.1 + b.1, a.2 + b.2, a.3 + b.3, a.4 + b.4, a.5 + b.5)
+}
 
 fn Span.parts(self) -> List<Span> {
   match @last - @first {
@@ -247,29 +329,33 @@ fn Span.parts(self) -> List<Span> {
 fn Market.fit(self, month: Month, base: Int, peak: Int, goals: Goals) -> Rank {
   quotes = [false, true].map(is_peak => {
     lot = @quotes.first_where(quote => quote.is_peak == is_peak)?.lot else 0
-    Quote { name: "", is_peak, span: month_span(month.number), lot, price: 0 }
+    Quote { name: "", is_peak, span: month_span(month.number), lot, price: 0, bid: 0 }
   })
 
   Outcome { ..Market { quotes, months: [month] }.outcome([base, peak]), orders: 0 }.rank(goals)
 }
 
-// Lists what it adds to a rank to order 0, 1, 2 or more lots of one product.
-fn Market.order_ranks(self, span: Span, is_peak: Bool, goals: Goals) -> List<Rank> {
-  quote = @quotes.first_where(q => q.span == span and q.is_peak == is_peak) else return [zero_rank]
+// Lists each amount of one product that can be ordered, with what it adds to a rank.
+fn Market.order_ranks(self, span: Span, is_peak: Bool, goals: Goals) -> List<(Int, Rank)> {
+  quote =
+    @quotes.first_where(q => q.span == span and q.is_peak == is_peak) else return [(0, zero_rank)]
   alone = Market { quotes: [quote], months: @months }
-  List.filled_by(@most_lots(is_peak, goals) + 1, lots => {
-    Outcome { ..alone.outcome([lots]), mismatch: 0, flagged: 0, worsened: 0 }.rank(goals)
+  @amounts(quote, goals).map(lots => {
+    outcome = alone.outcome([lots])
+    (lots, Outcome { orders: outcome.orders, cost: outcome.cost }.rank(goals))
   })
 }
 
-// Returns a span's best rank for each number of base and peak lots that's held around it. It tries
-// every amount of the span's own two products on top of each.
+// Returns a span's best rank for each number of base and peak lots that's held around it, from the
+// most that's sold up. It tries every amount of the span's own two products on top of each.
 fn Market.best_ranks(self, span: Span, goals: Goals) -> List<List<Rank>> {
-  (bases, peaks) = (@most_lots(false, goals) + 1, @most_lots(true, goals) + 1)
+  sold = @most_sold(goals)
+  (bases, peaks) = (sold + @most_lots(false, goals) + 1, sold + @most_lots(true, goals) + 1)
   parts = span.parts().map(part => @best_ranks(part, goals))
   month = @months.first_where(month => month_span(month.number) == span)
   inside = List.filled_by(bases, base => List.filled_by(peaks, peak => {
-    var rank: Rank = if month is some(only) { @fit(only, base, peak, goals) } else { zero_rank }
+    var rank: Rank = zero_rank
+    if month is some(only) { rank = @fit(only, base - sold, peak - sold, goals) }
     for part in parts { rank = plus(rank, part[base][peak]) }
     rank
   }))
@@ -277,9 +363,11 @@ fn Market.best_ranks(self, span: Span, goals: Goals) -> List<List<Rank>> {
   (base_orders, peak_orders) = (@order_ranks(span, false, goals), @order_ranks(span, true, goals))
   List.filled_by(bases, base => List.filled_by(peaks, peak => {
     var best = inside[base][peak]
-    for more_base, base_order in base_orders.first_items(bases - base) {
-      for more_peak, peak_order in peak_orders.first_items(peaks - peak) {
-        rank = plus(inside[base + more_base][peak + more_peak], plus(base_order, peak_order))
+    for (more_base, base_order) in base_orders {
+      row = inside.get(base + more_base) else continue
+      for (more_peak, peak_order) in peak_orders {
+        reached = row.get(peak + more_peak) else continue
+        rank = plus(reached, plus(base_order, peak_order))
         if rank < best { best = rank }
       }
     }
@@ -292,10 +380,11 @@ const all_years: List<Span> = [year_from(-11), year_from(1), year_from(13)]
 
 // The plain search, for markets with too many lists to try them all.
 fn Market.best_rank(self, goals: Goals) -> Rank {
+  nothing = @most_sold(goals)
   var total: Rank = zero_rank
   for year in all_years {
     if @months.any(month => year.has(month.number)) {
-      total = plus(total, @best_ranks(year, goals)[0][0])
+      total = plus(total, @best_ranks(year, goals)[nothing][nothing])
     }
   }
 
@@ -303,7 +392,8 @@ fn Market.best_rank(self, goals: Goals) -> Rank {
 }
 
 fn expect_best(seed: Int, goals: Goals, draw: Draw = Draw {}) {
-  var (given, market) = random_case(seed, draw, if goals.keep_limits { 4 } else { 5 })
+  quote_count = (if goals.keep_limits { 4 } else { 5 }) - if draw.has_sales { 1 } else { 0 }
+  var (given, market) = random_case(seed, draw, quote_count)
   market.set_usual_distances(given, goals)
   ours = market.outcome_of(Plan(given, goals))
   expect market.every_outcome(goals).map(other => other.rank(goals)).min() == ours.rank(goals)
@@ -369,9 +459,7 @@ test "the cheapest way to buy any three monthly levels is found" {
     Quote { name: "base {span.name()}", is_peak: false, span, lot: 1000, price }
   })
 
-  for quote in quotes {
-    given.prices[product(quote.name)] = asking(EurPerMwh.units(quote.price))
-  }
+  for quote in quotes { given.prices[product(quote.name)] = quote.prices() }
 
   months = List.filled_by(3, month => {
     kind = HourKind { is_peak: false, demand: 1000 * levels[month], existing: 0 }
@@ -401,7 +489,15 @@ fn expect_best_of_many(seed: Int, goals: Goals, top_mw: Int) {
   forecast = Span { first, last: first + [2, 5, 11, 15, 19][rng.below(5)] }
   quarters = all_years.flat_map(year => year.parts())
   spans = all_years + quarters + quarters.flat_map(quarter => quarter.parts())
-  draw = Draw { forecast, spans, limits: any_limits, top_mw, pattern_count: 2 + rng.below(8) }
+  draw = Draw {
+    forecast,
+    spans,
+    limits: any_limits,
+    top_mw,
+    pattern_count: 2 + rng.below(8),
+    has_sales: goals.sell,
+  }
+
   var (given, market) = random_case(seed, draw, spans.size * (1 + rng.below(2)))
   market.set_usual_distances(given, goals)
   expect market.outcome_of(Plan(given, goals)).rank(goals) == market.best_rank(goals)
@@ -415,4 +511,42 @@ test "the best list is found among all the products, for up to 20 lots of demand
 test "the limits are kept best among all the products, for up to 6 lots of demand" {
   set_time_limit(120s)
   expect_best_of_many(each(0..60), Goals { keep_limits: true, min_gain: each(0, 372) }, top_mw: 6)
+}
+
+test "with bids and past sales, no allowed list for a quarter is better, whether or not it may sell" {
+  set_time_limit(120s)
+  draw = Draw {
+    forecast: quarter_from(1),
+    spans: first_quarter,
+    limits: any_limits,
+    has_sales: true,
+  }
+
+  expect_best(each(0..80), Goals { ..each(all_goals), sell: each(false, true) }, draw)
+}
+
+const year_with_sales = Draw {
+  forecast: Span { first: 0, last: 12 },
+  spans: [year_from(1), quarter_from(-2), quarter_from(1), month_span(2)],
+  limits: any_limits,
+  has_sales: true,
+}
+
+test "no allowed list is better when a year, its quarter and its month are traded against each other" {
+  set_time_limit(120s)
+  expect_best(each(0..50), Goals { ..each(all_goals), sell: true }, year_with_sales)
+}
+
+test "the plain search agrees with trying every list that may sell" {
+  set_time_limit(120s)
+  goals = Goals { ..each(all_goals), sell: true }
+  (_, market) = random_case(each(0..15), year_with_sales, 3)
+  expect market.every_outcome(goals).map(other => other.rank(goals)).min()
+    == market.best_rank(goals)
+}
+
+test "the best purchases and sales are found among all the products" {
+  set_time_limit(120s)
+  goals = Goals { ..each(all_goals), sell: true }
+  expect_best_of_many(each(0..60), goals, top_mw: if goals.keep_limits { 4 } else { 10 })
 }
