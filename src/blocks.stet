@@ -63,7 +63,19 @@ pub fn delivery(blocks: [Block], hour: Hour, peak: PeakHours) -> Mw {
   total
 }
 
+pub spec fn kw_held(blocks: [Block], shape: Shape, month: YearMonth) -> Int {
+  blocks.sum(block => {
+    if block.product.shape == shape and block.product.period.has(month) {
+      block.power.units
+    } else {
+      0
+    }
+  })
+}
+
 pub fn net_power(blocks: [Block], shape: Shape, month: YearMonth) -> Mw {
+  claim result.units == kw_held(blocks, shape, month)
+
   blocks
     .filter(block => block.product.shape == shape and block.product.period.has(month))
     .sum(block => block.power)

@@ -115,3 +115,16 @@ pub fn Order.cents(self) -> i128 {
   cost = i128(@offer.price.units) * @energy().units
   (cost + if cost < 0 { -500 } else { 500 }) / 1000
 }
+
+// A holding may not end below zero, or lower than it was if it's below zero already.
+pub fn oversells(list: [Order], portfolio: Portfolio) -> Bool {
+  ordered = list.map(order => order.block())
+  portfolio.months.any(given => Shape.all.any(shape => {
+    held = portfolio.holding(shape, given.month)
+    held + blocks.net_power(ordered, shape, given.month) < min(held, 0)
+  }))
+}
+
+pub fn repeats_product(list: [Order]) -> Bool {
+  list.any(order => list.count(other => other.offer.product == order.offer.product) != 1)
+}

@@ -69,3 +69,12 @@ test "whole lots of a month's own net holding can be sold, if a bid covers the m
   expect given.months.map(forecast => sellable_lots(:base, forecast.month, given)) == [2, 1, 0, 0]
   expect given.months.map(forecast => sellable_lots(:peak, forecast.month, given)) == [0, 0, 14, 0]
 }
+
+test "a list oversells if any one month can't cover it" {
+  var given = portfolio_of("2028-01", "2028-03", _ => 10)
+  given.existing = [block("base 2028", 5), block("base 2028-03", -3), block("peak 2028", -1)]
+  given.prices[product("base 2028-Q1")] = bidding(80)
+  offer = offer_for(product("base 2028-Q1"), :sell, given) else panic("it has a bid")
+  expect not oversells([Order { offer, lots: 2 }], given)
+  expect oversells([Order { offer, lots: 3 }], given)
+}

@@ -1,5 +1,6 @@
 // The search only proposes orders. All that's reported about them is worked out here, hour by hour.
 import ./balance { MonthBalance }
+import ./blocks { Shape }
 import ./orders { Order }
 import ./portfolio { Portfolio }
 import ./search { Goals }
@@ -9,6 +10,26 @@ pub data Plan { orders: List<Order>, months: List<MonthBalance> }
 pub fn Plan.new(portfolio: Portfolio, goals: Goals = Goals {}) -> Plan {
   claim identical(result.orders, search.best_orders(portfolio, goals))
   claim every order in result.orders { orders.is_on_offer(order.offer, portfolio) }
+
+  // Nothing is sold unless that was asked for, and then only at its bid.
+  claim every order in result.orders {
+    if order.block().power < 0 {
+      goals.sell and portfolio.prices.get(order.offer.product)?.bid == order.offer.price
+    }
+  }
+
+  // No month is left to deliver base or peak that it doesn't hold, beyond what it owed already.
+  claim every given in portfolio.months {
+    every shape: Shape {
+      held = blocks.kw_held(portfolio.existing, shape, given.month)
+      ordered = blocks.kw_held(result.orders.map(order => order.block()), shape, given.month)
+      held + ordered >= 0 or ordered >= 0
+    }
+  }
+
+  claim every order in result.orders {
+    result.orders.count(other => other.offer.product == order.offer.product) == 1
+  }
 
   // The balance is that of the very orders that are listed.
   claim result.months == balance.of_months(portfolio, result.orders.map(order => order.block()))
@@ -24,6 +45,13 @@ pub fn Plan.new(portfolio: Portfolio, goals: Goals = Goals {}) -> Plan {
   ) {
     panic("the search proposed something that isn't on offer")
   }
+
+  if not goals.sell and proposed.any(order => order.offer.side is :sell) {
+    panic("the search proposed a sale that wasn't asked for")
+  }
+
+  if orders.oversells(proposed, portfolio) { panic("the search sold more than is held") }
+  if orders.repeats_product(proposed) { panic("the search proposed a product twice") }
 
   months = balance.with_orders(portfolio, proposed)
   spec peak = portfolio.definitions.peak_hours
