@@ -15,6 +15,7 @@ const exit_output_lost: u8 = 3
 // with 1 if a month is outside its coverage limits.
 data Options {
   folder: cli.File,
+  sell: Bool,          // also sell whole lots that aren't needed, at the bids in prices.csv
   keep_limits: Bool,   // accept more mismatch to keep months within their coverage limits
   min_gain: Gain = 0,  // only add an order if it removes more than this much mismatch
   hourly: Bool,        // print each hour's balance as CSV, in place of the summary
@@ -72,12 +73,22 @@ fn main() -> u8 {
   // What's printed is the plan for the folder and the options on the command line.
   claim before print_and_flag(output, plan, notices) {
     any cli.read<Options>(_, _, _, _, _) returned asked {
-      any folder.read_portfolio(from) returned given {
+      any folder.read_portfolio(from, needs_bids) returned given {
+        wanted = Goals {
+          keep_limits: asked.keep_limits,
+          min_gain: asked.min_gain,
+          sell: asked.sell,
+        }
+
         from == asked.folder.path()
-          and plan
-            == Plan(given, Goals { keep_limits: asked.keep_limits, min_gain: asked.min_gain })
+          and needs_bids == asked.sell
+          and plan == Plan(given, wanted)
           and output
-            == if asked.hourly { report.hourly_csv(plan) } else { report.summary(plan, given) }
+            == if asked.hourly {
+              report.hourly_csv(plan)
+            } else {
+              report.summary(plan, given, asked.sell)
+            }
           and notices == report.notices(given)
       }
     }
@@ -87,7 +98,7 @@ fn main() -> u8 {
   claim after cli.read<Options>(_, _, _, _, _) returned _ { folder.read_portfolio called }
 
   // Once the input is accepted, the plan is printed, and decides the exit code.
-  claim after folder.read_portfolio(_) returned _ {
+  claim after folder.read_portfolio(_, _) returned _ {
     any print_and_flag(_, _) returned code { result == code }
   }
 
@@ -96,16 +107,21 @@ fn main() -> u8 {
   }
 
   options = cli.read<Options>("powerplan") catch e { return cli.report(e) }
-  portfolio = folder.read_portfolio(options.folder.path()) catch e {
+  portfolio = folder.read_portfolio(options.folder.path(), needs_bids: options.sell) catch e {
     return complain(exit_bad_input, e.message)
   }
 
-  goals = Goals { keep_limits: options.keep_limits, min_gain: options.min_gain }
+  goals = Goals { keep_limits: options.keep_limits, min_gain: options.min_gain, sell: options.sell }
   if search.may_take_minutes(portfolio, goals) {
     Log.line("powerplan: so many lots may take minutes or more. Is the forecast in MW, not kW?")
   }
 
   plan = Plan(portfolio, goals)
-  output = if options.hourly { report.hourly_csv(plan) } else { report.summary(plan, portfolio) }
+  output = if options.hourly {
+    report.hourly_csv(plan)
+  } else {
+    report.summary(plan, portfolio, with_sides: options.sell)
+  }
+
   print_and_flag(output, plan, report.notices(portfolio))
 }

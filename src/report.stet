@@ -9,16 +9,17 @@ import ./orders { Order }
 import ./plan { Plan }
 import ./portfolio { Portfolio }
 
-pub fn summary(plan: Plan, portfolio: Portfolio) -> Text {
+// `with_sides` begins each order with "buy" or "sell".
+pub fn summary(plan: Plan, portfolio: Portfolio, with_sides: Bool = false) -> Text {
   spec month_table = format_rows(month_rows(plan.months))
   claim result.starts_with(
-    "Proposed orders\n{order_table(plan.orders)}\nMonths, in MWh\n{month_table}"
+    "Proposed orders\n{order_table(plan.orders, with_sides)}\nMonths, in MWh\n{month_table}"
   )
   claim result.ends_with(notice_lines(portfolio))
 
   before = totals_of(balance.of_months(portfolio, [])).mismatch()
   after = totals_of(plan.months).mismatch()
-  var text = "Proposed orders\n{order_table(plan.orders)}\n"
+  var text = "Proposed orders\n{order_table(plan.orders, with_sides)}\n"
   text.add("Months, in MWh\n{format_rows(month_rows(plan.months))}\n")
   text.add("Mismatch: {amount(before)} MWh now, {amount(after)} MWh with these orders.\n")
   text.add(notice_lines(portfolio))
@@ -67,19 +68,20 @@ fn format_rows(rows: [List<Text>]) -> Text {
   unicode.format_table(rows, [Align.left] + List.filled(7, Align.right))
 }
 
-fn order_table(list: [Order]) -> Text {
-  claim if list.size > 0 { result == format_rows(order_rows(list)) }
+fn order_table(list: [Order], with_sides: Bool) -> Text {
+  claim if list.size > 0 { result == format_rows(order_rows(list, with_sides)) }
 
-  if list.is_empty() { "None.\n" } else { format_rows(order_rows(list)) }
+  if list.is_empty() { "None.\n" } else { format_rows(order_rows(list, with_sides)) }
 }
 
-fn order_rows(list: [Order]) -> List<List<Text>> {
+fn order_rows(list: [Order], with_sides: Bool) -> List<List<Text>> {
   // Between the header and the total, each order has its row.
   claim result.size == list.size + 2
-    and every at, order in list { result[at + 1] == order_row(order) }
+    and every at, order in list { result[at + 1] == order_row(order, with_sides) }
 
-  var rows: List<List<Text>> = [["Buy", "Lots", "MW", "Hours", "MWh", "EUR/MWh", "EUR"]]
-  for order in list { rows.push(order_row(order)) }
+  heading = if with_sides { "Order" } else { "Buy" }
+  var rows: List<List<Text>> = [[heading, "Lots", "MW", "Hours", "MWh", "EUR/MWh", "EUR"]]
+  for order in list { rows.push(order_row(order, with_sides)) }
 
   energy = list.sum(order => order.energy())
   cents = list.sum(order => order.cents())
@@ -92,9 +94,18 @@ fn euros(cents: i128) -> Text {
   "{sign}{size / 100}.{Int(size % 100).zero_pad(2)}".with_commas()
 }
 
-fn order_row(order: Order) -> List<Text> {
+fn order_row(order: Order, with_sides: Bool) -> List<Text> {
+  // A sale is never written as a purchase, nor a purchase as a sale.
+  claim if with_sides {
+    result[0].starts_with(if order.block().power < 0 { "sell " } else { "buy " })
+  }
+
   [
-    "{order.offer.product}",
+    if with_sides {
+      "{order.offer.side.name} {order.offer.product}"
+    } else {
+      "{order.offer.product}"
+    },
     order.lots.with_commas(),
     amount(order.block().power),
     order.offer.hours.with_commas(),

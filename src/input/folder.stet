@@ -20,7 +20,7 @@ fn open(folder: Path, name: Str) -> Sheet {
   Sheet { name, text: bytes.utf8_lossy() }
 }
 
-pub fn read_portfolio(folder: Path) -> Portfolio {
+pub fn read_portfolio(folder: Path, needs_bids: Bool) -> Portfolio {
   // The months are those of forecast.csv, on the clock of clock-changes.csv.
   claim if succeeds {
     any open(from, name) returned file {
@@ -71,7 +71,7 @@ pub fn read_portfolio(folder: Path) -> Portfolio {
     any open(from, name) returned file {
       from == folder
         and name == "prices.csv"
-        and market.read_prices(file) returns listed
+        and market.read_prices(file, needs_bids) returns listed
         and identical(result.prices, listed)
     }
   }
@@ -97,7 +97,7 @@ pub fn read_portfolio(folder: Path) -> Portfolio {
     months,
     definitions: market.read_definitions(open(folder, "blocks.csv")),
     existing: market.read_purchases(open(folder, "purchases.csv")),
-    prices: market.read_prices(open(folder, "prices.csv")),
+    prices: market.read_prices(open(folder, "prices.csv"), needs_bids),
     limit_periods: all_limits.keys(),
     clock_changes: changes,
   }

@@ -133,14 +133,14 @@ pub fn read_definitions(sheet: Sheet) -> Definitions {
 data PriceRow { block: Shape, period: Period, eur_per_mwh: Price?, bid_eur_per_mwh: Price? }
 PriceRow is csv.Csv
 
-fn price_rows(sheet: Sheet) -> List<(Int, PriceRow)> {
-  sheet.rows<PriceRow>(optional: ["bid_eur_per_mwh"])
+fn price_rows(sheet: Sheet, needs_bids: Bool) -> List<(Int, PriceRow)> {
+  sheet.rows<PriceRow>(optional: if needs_bids { [] } else { ["bid_eur_per_mwh"] })
 }
 
-pub fn read_prices(sheet: Sheet) -> Map<Product, Prices> {
+pub fn read_prices(sheet: Sheet, needs_bids: Bool = false) -> Map<Product, Prices> {
   // Every row's prices are kept for its product, and there are no others.
   claim if succeeds {
-    every (_, row) in price_rows(sheet) {
+    every (_, row) in price_rows(sheet, needs_bids) {
       result.get(Product { shape: row.block, period: row.period })
         == Prices { ask: row.eur_per_mwh, bid: row.bid_eur_per_mwh }
     }
@@ -148,14 +148,14 @@ pub fn read_prices(sheet: Sheet) -> Map<Product, Prices> {
 
   claim if succeeds {
     every product, _ in result {
-      any (_, row) in price_rows(sheet) {
+      any (_, row) in price_rows(sheet, needs_bids) {
         row.block == product.shape and row.period == product.period
       }
     }
   }
 
   var prices = Map<Product, Prices>()
-  for (line, row) in price_rows(sheet) {
+  for (line, row) in price_rows(sheet, needs_bids) {
     product = Product { shape: row.block, period: row.period }
     if prices.has(product) { fail sheet.problem_at(line, "{product} is listed twice") }
     if row.eur_per_mwh is none and row.bid_eur_per_mwh is none {
