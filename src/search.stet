@@ -62,14 +62,15 @@ data Choice { offer: Offer, per_order: Score, lot_cost: i128 }
 // the largest for a purchase and from the smallest for a sale. `with_more` carries the best score
 // that an order can reach, if there's room for one.
 fn Choice.best(self, as_is: Score, edit with_more: Score?) -> Score {
-  var best = as_is, reached = as_is.plus(@per_order)
-  if with_more is some(ordered) {
-    if ordered < best { best = ordered }
-    if ordered < reached { reached = ordered }
+  if with_more is some(ordered) and ordered < as_is {
+    with_more = ordered.plus(Score { cost: @lot_cost })
+    return ordered
   }
 
+  var reached = as_is.plus(@per_order)
+  if with_more is some(ordered) and ordered < reached { reached = ordered }
   with_more = reached.plus(Score { cost: @lot_cost })
-  best
+  as_is
 }
 
 // The ways in which one product can be traded.
@@ -245,6 +246,11 @@ fn Node.grid(self, held: Lots) -> Grid {
   var least = @least_allowed.min(held)
   if not @can_sell(:base) { least.base = held.base }
   if not @can_sell(:peak) { least.peak = held.peak }
+  if @survey is some(survey) {
+    best_sale = survey.columns[held.peak - survey.least_peak].below(held.base)
+    least.base = best_sale?.0 else held.base
+  }
+
   Grid { least, most: @most_useful.max(held) }
 }
 
@@ -256,8 +262,18 @@ fn Node.start_table(edit self, row_size: Size) {
   }
 }
 
+// No amount of peak can mend such a row, so it needs little work.
+fn Node.is_oversold_month(self, base: Int) -> Bool {
+  base < @least_allowed.base and @content is :month(_, _)
+}
+
 // Fills the next row, supposing that this period's own products aren't ordered.
 fn Node.score_content(edit self, base: Int, grid: Grid, definitions: Definitions) {
+  if @is_oversold_month(base) {
+    for edit score in @row { score = oversold }
+    return
+  }
+
   match edit @content {
     :month(position, furthest) => {
       position.each_fit(grid.run(base, definitions), (at, fit) => {
@@ -270,13 +286,7 @@ fn Node.score_content(edit self, base: Int, grid: Grid, definitions: Definitions
         @row[at] = Score { breaches, mismatch: fit.mismatch }
       })
 
-      too_low = if base < @least_allowed.base {
-        @row.size
-      } else {
-        @least_allowed.peak - grid.least.peak
-      }
-
-      for at in 0..too_low { @row[at] = oversold }
+      for at in 0..@least_allowed.peak - grid.least.peak { @row[at] = oversold }
     }
     :parts(parts) => {
       for edit score in @row { score = Score {} }
@@ -291,12 +301,12 @@ fn Node.score_content(edit self, base: Int, grid: Grid, definitions: Definitions
 
 // This lets a product be both bought and sold, but one order for the difference always beats that.
 fn Node.allow_own_orders(edit self, base: Int, grid: Grid) {
-  if @peak.buy is some(purchase) {
+  if @peak.buy is some(purchase) and not @is_oversold_month(base) {
     var with_more: Score? = none
     for at in reverse 0..@row.size { @row[at] = purchase.best(@row[at], edit with_more) }
   }
 
-  if @peak.sell is some(sale) {
+  if @peak.sell is some(sale) and not @is_oversold_month(base) {
     var with_more: Score? = none
     for at in 0..@row.size { @row[at] = sale.best(@row[at], edit with_more) }
   }
@@ -309,7 +319,7 @@ fn Node.allow_own_orders(edit self, base: Int, grid: Grid) {
     down_to_none = Score { cost: sale.lot_cost * base }
     columns = survey.columns[grid.least.peak - survey.least_peak..]
     for at in 0..@row.size {
-      valley = columns[at].below(base) else continue
+      (_, valley) = columns[at].below(base) else continue
       sold = valley.plus(down_to_none)
       if sold < @row[at] { @row[at] = sold }
     }

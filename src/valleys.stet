@@ -19,8 +19,8 @@ pub fn Valleys.add<T: Ordered + Plain>(edit self, position: Int, value: T) {
   @latest = value
 }
 
-// Returns the lowest value below a position, if that's lower than the position's own. Otherwise it
-// returns none, or some other value from below.
-pub fn Valleys.below<T: Plain>(self, position: Int) -> T? {
-  @found.get(@found.partition_point(((at, _)) => at >= position))?.1
+// Returns the lowest value below a position, and where it is, if that's lower than the position's
+// own. Otherwise it returns none, or some other value from below.
+pub fn Valleys.below<T: Plain>(self, position: Int) -> (Int, T)? {
+  @found.get(@found.partition_point(((at, _)) => at >= position))
 }

@@ -9,8 +9,8 @@ test "the lowest value at or below each position is found" (drawn: List<u8>) {
   column = drawn.map(value => Int(value) % spread)
   valleys = valleys_of(column)
   for at, own in column {
-    expect min(own, valleys.below(at) else own) == column[..at + 1].min()
-    if valleys.below(at) is some(value) { expect column[..at].has(value) }
+    expect min(own, valleys.below(at)?.1 else own) == column[..at + 1].min()
+    if valleys.below(at) is some((lower, value)) { expect lower < at and column[lower] == value }
   }
 }
 
