@@ -26,10 +26,16 @@ MARKETS = {
     "no year": (QUARTERS + MONTHS, {"base": 1, "peak": 1}, 2000, []),
     "base alone": (ALL, {"base": 0.001}, 3000, []),
     "unlike lots": (ALL, {"base": 0.001, "peak": 5}, 150, []),
+    "all products, selling": (ALL, {"base": 1, "peak": 1}, 1000, ["--sell"]),
+    "selling and keeping limits": (ALL, {"base": 1, "peak": 1}, 600, ["--sell", "--keep-limits"]),
+    "the year alone, selling": (YEAR, {"base": 1, "peak": 1}, 4000, ["--sell"]),
+    "the months alone, selling": (MONTHS, {"base": 1, "peak": 1}, 2000, ["--sell"]),
+    "no year, selling": (QUARTERS + MONTHS, {"base": 1, "peak": 1}, 1000, ["--sell"]),
+    "base alone, selling": (ALL, {"base": 0.001}, 1000, ["--sell"]),
 }
 
 
-def write_market(folder, periods, lots, usual_mw):
+def write_market(folder, periods, lots, usual_mw, is_overbought):
     shutil.copytree(EXAMPLE, folder, dirs_exist_ok=True)
     with open(folder / "forecast.csv", "w") as file:
         make = [sys.executable, EXAMPLE / "make_forecast.py", str(usual_mw)]
@@ -40,8 +46,12 @@ def write_market(folder, periods, lots, usual_mw):
         f"peak,Mon-Fri,08:00-20:00,{lots.get('peak', 1)}\n"
     )
     rng = random.Random(1)
-    rows = [f"{shape},{period},{rng.randrange(60, 120)}\n" for shape in lots for period in periods]
-    (folder / "prices.csv").write_text("block,period,eur_per_mwh\n" + "".join(rows))
+    prices = {f"{shape},{period}": rng.randrange(60, 120) for shape in lots for period in periods}
+    rows = [f"{product},{price},{price - 1}\n" for product, price in prices.items()]
+    (folder / "prices.csv").write_text("block,period,eur_per_mwh,bid_eur_per_mwh\n" + "".join(rows))
+    if is_overbought:
+        with open(folder / "purchases.csv", "a") as file:
+            file.write(f"base,2028,{1.1 * usual_mw:.3f}\npeak,2028,{0.5 * usual_mw:.3f}\n")
 
 
 def seconds_unwarned(folder, options):
@@ -60,7 +70,7 @@ for name, (periods, lots, usual_mw, options) in MARKETS.items():
     longest = 0
     with tempfile.TemporaryDirectory() as folder:
         while longest <= 60:
-            write_market(pathlib.Path(folder), periods, lots, usual_mw)
+            write_market(pathlib.Path(folder), periods, lots, usual_mw, "--sell" in options)
             seconds = seconds_unwarned(folder, options)
             if seconds is None:
                 break

@@ -501,18 +501,25 @@ const steps_per_offer = 2
 const steps_to_begin_row = 25
 const steps_in_half_minute = 4_000_000_000
 
-fn Node.steps_per_row(self, row_size: Int) -> Int {
+// A period only needs a table if a longer one has offers. Otherwise its sales and purchases share
+// one sweep. A survey is one more pass over all that's within the period.
+fn Node.steps_per_row(self, row_size: Int, has_table: Bool = false, outer_passes: Int = 1) -> Int {
+  has_sale = @base.sell is not none or @peak.sell is not none
+  offers = if has_sale and not has_table { 1 } else { @offer_count() }
+  passes = if has_table and @base.sell is not none { outer_passes + 1 } else { outer_passes }
   inside = match @content {
-    :month(_, _) => steps_to_begin_row + row_size
-    :parts(parts) => parts.sum(part => part.steps_per_row(row_size))
+    :month(_, _) => passes * (steps_to_begin_row + row_size)
+    :parts(parts) =>
+      parts.sum(part => part.steps_per_row(row_size, has_table or offers > 0, passes))
   }
 
-  inside + steps_per_offer * @offer_count() * row_size
+  inside + passes * steps_per_offer * offers * row_size
 }
 
 fn search_steps(portfolio: Portfolio, goals: Goals) -> i128 {
   years_of(portfolio, goals, usual: []).sum(year => {
-    i128(year.most_useful.base + 1) * year.steps_per_row(year.most_useful.peak + 1)
+    grid = year.grid(Lots {})
+    i128(grid.row_count()) * year.steps_per_row(grid.row_size())
   })
 }
 

@@ -263,3 +263,49 @@ test "nothing is traded just for a profit" {
   given.prices[product("base 2028")] = each(asking(1), bidding(1000))
   expect planned(given, selling).is_empty()
 }
+
+test "a long search is foreseen for a large holding, if it may be sold" {
+  var given = with_all_bids(portfolio_of("2028-02", "2028-02", _ => 1))
+  given.existing = [block("base 2028", 50_000), block("peak 2028", 50_000)]
+  expect may_take_minutes(given, selling) and not may_take_minutes(given, Goals {})
+}
+
+test "the passes that look for sales count towards a long search" {
+  given = with_all_bids(portfolio_of("2028-01", "2028-12", _ => 5000))
+  expect may_take_minutes(given, selling) and not may_take_minutes(given, Goals {})
+}
+
+// As above, only the one list fits. Each product can only be traded in the way that's needed.
+test "a large exact fit is found for any mix of purchases and sales" {
+  set_time_limit(120s)
+  shape = each(Shape.all)
+  (year, quarter, month) = (each(20_001, -20_001), each(16_003, -16_003), each(18_007, -18_007))
+  wanted = [
+    ("2028", year),
+    ("2028-Q2", quarter),
+    ("2028-Q3", quarter),
+    ("2028-Q4", quarter),
+    ("2028-10", month),
+    ("2028-11", month),
+  ]
+  stack = wanted.map(((period, lots)) => block("{shape.name} {period}", Mw(lots)))
+  held = block("{shape.name} 2028", 54_011)  // Three sales use all of it.
+  var given = portfolio_of("2028-01", "2028-12", hour => {
+    blocks.delivery(stack + [held], hour, weekday_peak())
+  })
+
+  given.existing = [held]
+  for traded in stack {
+    given.prices[traded.product] = if traded.power < 0 { bidding(80) } else { asking(80) }
+  }
+
+  expect planned(given, selling) == wanted.map(((period, lots)) => "{lots} {shape.name} {period}")
+}
+
+test "an upper limit is reached by selling, even at more mismatch" {
+  var given = portfolio_of("2028-02", "2028-02", hour => if hour.start < 6 { 0 } else { 20 })
+  given.existing = [block("base 2028", 20)]
+  given.prices[product("base 2028-02")] = bidding(80)
+  expect planned(given, selling).is_empty()
+  expect planned(given, Goals { keep_limits: true, sell: true }) == ["-4 base 2028-02"]
+}

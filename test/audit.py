@@ -55,11 +55,14 @@ def run(*options):
 
 def audit_orders(rows, total, by_hour):
     lot_sizes = {shape: number(lot) for shape, _, _, lot in read("blocks")}
-    prices = {(shape, period): number(price) for shape, period, price in read("prices")}
+    prices = {}
+    for shape, period, ask, bid in read("prices"):
+        prices["buy", shape, period], prices["sell", shape, period] = ask, bid
     energies, costs = [], []
-    for shape, period, lots, *printed in rows:
+    for side, shape, period, lots, *printed in rows:
         assert int(lots.replace(",", "")) >= 1
-        mw, price = number(lots) * lot_sizes[shape], prices[shape, period]
+        mw = {"buy": 1, "sell": -1}[side] * number(lots) * lot_sizes[shape]
+        price = number(prices[side, shape, period])
         hours = sum((shape, period) in products for products in by_hour)
         cost = (mw * hours * price).quantize(CENT, ROUND_HALF_UP)
         assert list(map(number, printed)) == [mw, hours, mw * hours, price, cost], (shape, period)
@@ -67,6 +70,15 @@ def audit_orders(rows, total, by_hour):
         costs.append(cost)
 
     assert list(map(number, total[1:])) == [sum(energies), sum(costs)], total
+
+
+def audit_holdings(orders, by_hour):
+    purchases = read("purchases")
+    for products in by_hour:
+        for shape in ["base", "peak"]:
+            own = {product for product in products if product[0] == shape}
+            before = delivered(purchases, own)
+            assert before + delivered(orders, own) >= min(before, 0), own
 
 
 def audit_hours(hourly, orders, by_hour):
@@ -113,9 +125,11 @@ def audit(*options):
         [line.split() for line in part.splitlines()] for part in summary.stdout.split("\n\n")
     ]
     by_hour = products_by_hour()
-    audit_orders(order_table[2:-1], order_table[-1], by_hour)
+    rows = [words if "--sell" in options else ["buy", *words] for words in order_table[2:-1]]
+    audit_orders(rows, order_table[-1], by_hour)
 
-    orders = [(words[0], words[1], words[3]) for words in order_table[2:-1]]
+    orders = [(shape, period, mw) for _, shape, period, _, mw, *_ in rows]
+    audit_holdings(orders, by_hour)
     hourly = list(csv.reader(run("--hourly", *options).stdout.splitlines()))[1:]
     months = audit_hours(hourly, orders, by_hour)
     flagged = audit_months(month_table[2:-1], months)
@@ -151,11 +165,21 @@ def use_odd_market():
     write("forecast", "date,hour,mw", *before, *map(",".join, read("forecast")), *after)
     blocks = ["peak,Wed-Sun,02:00-17:00,0.125", "base,Mon-Sun,00:00-24:00,0.7"]
     write("blocks", "block,days,hours,lot_mw", *blocks)
-    more_prices = ["base,2027-12,-3.33", "peak,2027-12,-0.01", "base,2029-01,77.77", "base,2029,1"]
-    write("prices", "block,period,eur_per_mwh", *map(",".join, read("prices")), *more_prices)
+    more_prices = ["base,2027-12,-3.33,", "peak,2027-12,-0.01,", "base,2029-01,77.77,", "base,2029,1,"]
+    header = "block,period,eur_per_mwh,bid_eur_per_mwh"
+    write("prices", header, *map(",".join, read("prices")), *more_prices)
     write("purchases", "block,period,mw", "base,2027,3", "peak,2028-10,1.5", "peak,2028-10,1.5")
     limits = ["2028-02,110,120", "2028,80,120", "2028-Q1,50,80.5", "2027-Q4,0,1000", "2029,95,105"]
     write("limits", "period,min_percent,max_percent", *limits)
+
+
+def use_fallen_demand():
+    """Places the example's orders, and then lowers its demand by a fifth."""
+    use_example("50")
+    rows = [line.split() for line in run().stdout.splitlines() if line[:4] in ["base", "peak"]]
+    placed = [(shape, period, mw) for shape, period, _, mw, *_ in rows]
+    use_example("40")
+    write("purchases", "block,period,mw", *map(",".join, read("purchases") + placed))
 
 
 use_example("50")
@@ -166,3 +190,10 @@ assert audit() == ["2028-01", "2028-04"]
 use_odd_market()
 assert audit() == ["2028-01", "2028-02", "2028-03"]
 assert audit("--keep-limits") == []
+assert audit("--sell") == ["2028-01", "2028-02", "2028-03"]
+assert audit("--sell", "--keep-limits") == []
+use_fallen_demand()
+assert run().stdout.count("OVER") == 12
+audit("--sell")
+mismatch = run("--sell").stdout.splitlines()[-1].split()
+assert [round(number(mismatch[at])) for at in (1, 4)] == [82_352, 28_257], mismatch

@@ -9,8 +9,8 @@ import random
 import subprocess
 import sys
 
-# Power is in kW, and prices are in cents. A rank is the months that --keep-limits made worse,
-# flagged months, mismatch, orders and cost.
+# Power is in kW, and prices are in cents. A rank is the holdings that are oversold, the months that
+# --keep-limits made worse, flagged months, mismatch, orders and cost. Negative lots are sold.
 SHAPES = ["base", "peak"]
 QUARTERS = {
     f"2028-Q{quarter + 1}": [f"2028-{3 * quarter + month:02}" for month in (1, 2, 3)]
@@ -50,11 +50,11 @@ def hours_of(month):
 
 
 class Case:
-    def __init__(self, seed, top_mw, keep_limits):
+    def __init__(self, seed, top_mw, keep_limits, sell=False):
         rng = random.Random(seed)
         self.keep_limits, self.min_gain_mwh = keep_limits, [0, 0, 50, 2000][seed % 4]
         self.lot = dict(zip(SHAPES, rng.choice([(1000, 1000), (1000, 2500), (1300, 1000)])))
-        self.existing = rng.randrange(100 * top_mw)
+        self.existing = dict.fromkeys(months_in("2028"), (rng.randrange(100 * top_mw), 0))
 
         # No lower limit is above 100%, and peak has over 30% of each month's hours.
         self.most = {
@@ -83,6 +83,22 @@ class Case:
                 self.demand[month][is_peak, kw] += 1
                 self.rows.append(f"{name},{kw / 1000}")
 
+        self.sell, self.bids, self.most_sold = sell, {}, 0
+        if sell:
+            self.add_sales(rng, top_mw)
+
+    def add_sales(self, rng, top_mw):
+        """Gives most products a bid, and each month holdings from -2 MW up to the top demand."""
+        for product, price in list(self.prices.items()):
+            if rng.random() < 0.7:
+                self.bids[product] = price - rng.choice([0, 1, 900])
+                if rng.random() < 0.4:
+                    del self.prices[product]
+        for month in self.existing:
+            self.existing[month] = [rng.randrange(-2000, 1000 * top_mw) for _ in SHAPES]
+        self.most_sold = top_mw + 1
+        self.most = {shape: lots + 10 for shape, lots in self.most.items()}
+
     def planned_lots(self, keep_limits):
         os.makedirs("in", exist_ok=True)
         write("forecast", "date,hour,mw", *self.rows)
@@ -90,22 +106,41 @@ class Case:
         base = f"base,Mon-Sun,00:00-24:00,{self.lot['base'] / 1000}"
         peak = f"peak,Mon-Fri,08:00-20:00,{self.lot['peak'] / 1000}"
         write("blocks", "block,days,hours,lot_mw", base, peak)
-        prices = [f"{shape},{period},{cents / 100}" for (shape, period), cents in self.prices.items()]
-        write("prices", "block,period,eur_per_mwh", *prices)
-        write("purchases", "block,period,mw", f"base,2028,{self.existing / 1000}")
+        sides = [self.prices, self.bids]
+        prices = [
+            [*product, *(str(side[product] / 100) if product in side else "" for side in sides)]
+            for product in self.prices | self.bids
+        ]
+        write("prices", "block,period,eur_per_mwh,bid_eur_per_mwh", *map(",".join, prices))
+        purchases = [
+            f"{shape},{month},{kw / 1000}"
+            for month, held in self.existing.items()
+            for shape, kw in zip(SHAPES, held)
+        ]
+        write("purchases", "block,period,mw", *purchases)
         limits = [f"{month},{low},{high}" for month, (low, high) in self.limits.items()]
         write("limits", "period,min_percent,max_percent", *limits)
 
         options = ["--min-gain", str(self.min_gain_mwh)] + ["--keep-limits"] * keep_limits
+        options += ["--sell"] * self.sell
         run = subprocess.run([os.environ["PROGRAM"], "in", *options], capture_output=True, text=True)
         assert run.returncode in (0, 1), run.stderr
-        rows = [line.split() for line in run.stdout.splitlines() if line[:4] in SHAPES]
-        return {(shape, period): int(lots.replace(",", "")) for shape, period, lots, *_ in rows}
+        lines = run.stdout.split("\n\n")[0].splitlines()[2:-1]
+        rows = [line.split() if self.sell else ["buy", *line.split()] for line in lines]
+        return {
+            (shape, period): {"buy": 1, "sell": -1}[side] * int(lots.replace(",", ""))
+            for side, shape, period, lots, *_ in rows
+        }
+
+    def holdings(self, month, base, peak):
+        held_base, held_peak = self.existing[month]
+        return held_base + base * self.lot["base"], held_peak + peak * self.lot["peak"]
 
     def mismatch_and_distance(self, month, base, peak):
         mismatch = bought = forecast = 0
+        base_kw, peak_kw = self.holdings(month, base, peak)
         for (is_peak, kw), hours in self.demand[month].items():
-            supply = self.existing + base * self.lot["base"] + is_peak * peak * self.lot["peak"]
+            supply = base_kw + is_peak * peak_kw
             mismatch += abs(kw - supply) * hours
             bought += supply * hours
             forecast += kw * hours
@@ -122,22 +157,25 @@ class Case:
 
     def fit(self, month, base, peak):
         mismatch, distance = self.mismatch_and_distance(month, base, peak)
+        changes = zip(self.existing[month], self.holdings(month, base, peak))
+        oversold = sum(after < 0 and after < before for before, after in changes)
         if not self.keep_limits:
-            return (0, 0, mismatch, 0, 0)
-        return (int(distance > self.usual_distances[month]), int(distance > 0), mismatch, 0, 0)
+            return (oversold, 0, 0, mismatch, 0, 0)
+        is_worse = distance > self.usual_distances[month]
+        return (oversold, int(is_worse), int(distance > 0), mismatch, 0, 0)
 
     @functools.cache
-    def lot_cost(self, shape, period):
+    def lot_cost(self, shape, period, is_sale):
         hours = sum(
             count
             for month in months_in(period)
             for (is_peak, _), count in self.demand[month].items()
             if is_peak or shape == "base"
         )
-        return self.lot[shape] * hours * self.prices[shape, period]
+        return self.lot[shape] * hours * (self.bids if is_sale else self.prices)[shape, period]
 
     def order(self, shape, period, lots):
-        return (0, 0, 1000 * self.min_gain_mwh, 1, lots * self.lot_cost(shape, period))
+        return (0, 0, 0, 1000 * self.min_gain_mwh, 1, lots * self.lot_cost(shape, period, lots < 0))
 
     def rank_of(self, ordered):
         ranks = [self.order(*product, lots) for product, lots in ordered.items()]
@@ -145,33 +183,38 @@ class Case:
         return plus(*ranks)
 
     def with_order(self, ranks, shape, period):
-        """Takes the rank for each holding, and lets one more order raise it to any larger one."""
-        if (shape, period) not in self.prices:
-            return ranks
-        best, from_zero = list(ranks), None
-        for held in reversed(range(len(ranks) - 1)):
-            reached = plus(ranks[held + 1], self.order(shape, period, held + 1))
-            from_zero = min(reached, from_zero or reached)
-            already_paid = (0, 0, 0, 0, -held * self.lot_cost(shape, period))
-            best[held] = min(ranks[held], plus(from_zero, already_paid))
+        """Takes the rank for each holding, and lets one more order lead to any other."""
+        best, upward = list(ranks), range(len(ranks))
+        for prices, holdings in [(self.prices, upward[::-1]), (self.bids, upward)]:
+            if (shape, period) not in prices:
+                continue
+            target = holdings[0]
+            for nearest, held in zip(holdings, holdings[1:]):
+                reached, target = min(
+                    (plus(ranks[to], self.order(shape, period, to - held)), to)
+                    for to in (target, nearest)
+                )
+                best[held] = min(best[held], reached)
         return best
 
     def best_ranks(self, period):
         """Returns a period's best rank for each number of base and peak lots held around it."""
-        bases, peaks = (range(self.most[shape] + 1) for shape in SHAPES)
+        bases, peaks = (range(self.most_sold + self.most[shape] + 1) for shape in SHAPES)
         if period in PARTS:
             parts = [self.best_ranks(part) for part in PARTS[period]]
             table = [[plus(*(part[b][p] for part in parts)) for p in peaks] for b in bases]
         else:
-            table = [[self.fit(period, b, p) for p in peaks] for b in bases]
+            sold = self.most_sold
+            table = [[self.fit(period, b - sold, p - sold) for p in peaks] for b in bases]
         table = [self.with_order(row, "peak", period) for row in table]
         return list(zip(*(self.with_order(column, "base", period) for column in zip(*table))))
 
 
-def check(seed, top_mw, keep_limits):
-    case = Case(seed, top_mw, keep_limits)
-    ours, best = case.rank_of(case.planned_lots(keep_limits)), case.best_ranks("2028")[0][0]
-    assert ours == best, (seed, top_mw, keep_limits, ours, best)
+def check(seed, top_mw, keep_limits, sell=False):
+    case = Case(seed, top_mw, keep_limits, sell)
+    ours = case.rank_of(case.planned_lots(keep_limits))
+    best = case.best_ranks("2028")[case.most_sold][case.most_sold]
+    assert ours == best, (seed, top_mw, keep_limits, sell, ours, best)
 
 
 def check_exact_fit():
@@ -180,7 +223,7 @@ def check_exact_fit():
     products = [(shape, period) for period in periods for shape in SHAPES]
     wanted = {product: 1101 + 7 * at for at, product in enumerate(products)}
     case = Case(0, top_mw=1, keep_limits=False)
-    case.lot, case.existing = dict.fromkeys(SHAPES, 1000), 0
+    case.lot, case.existing = dict.fromkeys(SHAPES, 1000), dict.fromkeys(case.existing, (0, 0))
     case.prices, case.rows = dict.fromkeys(products, 8000), []
     for month in months_in("2028"):
         base, peak = lots_in(month, wanted)
@@ -195,3 +238,5 @@ check_exact_fit()
 for seed in range(int(sys.argv[1]) if len(sys.argv) > 1 else 4):
     check(seed, top_mw=100, keep_limits=False)
     check(seed, top_mw=50, keep_limits=True)
+    check(seed, top_mw=40, keep_limits=False, sell=True)
+    check(seed, top_mw=25, keep_limits=True, sell=True)
