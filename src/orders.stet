@@ -75,6 +75,19 @@ fn delivery_hours(product: Product, portfolio: Portfolio) -> Int {
 
 // Returns the most lots by which a list may lower a month's holding.
 pub fn sellable_lots(shape: Shape, month: YearMonth, portfolio: Portfolio) -> Int {
+  // It's never more than is held. If a bid covers the month, less than one lot is left over.
+  spec kw = max(blocks.kw_held(portfolio.existing, shape, month), 0)
+  spec lot = portfolio.definitions.lot(shape).units
+  claim 0 <= result * lot <= kw
+  claim every product, prices in portfolio.prices {
+    if product.shape == shape
+        and product.period.has(month)
+        and prices.bid is not none
+        and portfolio.has_forecast_for(product.period) {
+      kw < (result + 1) * lot
+    }
+  }
+
   has_bid = portfolio.prices.any((product, _) => {
     product.shape == shape
       and product.period.has(month)

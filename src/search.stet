@@ -141,12 +141,16 @@ fn Node.new(period: Period, portfolio: Portfolio, goals: Goals, usual: [MonthBal
   claim match result.content {
     :month(open, _) => {
       least = result.least_allowed
-      result.most_useful.base >= useful_lots(open, :base, -least.peak, portfolio, goals)
+      period is :month(month)
+        and least == least_lots(month, portfolio, goals)
+        and result.most_useful.base >= useful_lots(open, :base, -least.peak, portfolio, goals)
         and result.most_useful.peak >= useful_lots(open, :peak, -least.base, portfolio, goals)
     }
     :parts(inside) => every part in inside {
       result.most_useful.base >= part.most_useful.base
         and result.most_useful.peak >= part.most_useful.peak
+        and result.least_allowed.base <= part.least_allowed.base
+        and result.least_allowed.peak <= part.least_allowed.peak
     }
   }
 
@@ -189,6 +193,11 @@ fn choice_of(product: Product, side: Side, portfolio: Portfolio, goals: Goals) -
 }
 
 fn least_lots(month: YearMonth, portfolio: Portfolio, goals: Goals) -> Lots {
+  claim if goals.sell {
+    result.base == -orders.sellable_lots(:base, month, portfolio)
+      and result.peak == -orders.sellable_lots(:peak, month, portfolio)
+  }
+
   if not goals.sell { return Lots {} }
   Lots {
     base: -orders.sellable_lots(:base, month, portfolio),
@@ -237,12 +246,18 @@ fn Node.offer_count(self) -> Int { @base.count() + @peak.count() }
 
 // Says whether this period, or any within it, can sell a shape.
 fn Node.can_sell(self, shape: Shape) -> Bool {
+  claim if (if shape is :base { @base } else { @peak }).sell is not none { result }
+
   own = if shape is :base { @base } else { @peak }
   own.sell is not none or @parts().any(part => part.can_sell(shape))
 }
 
 // Returns the holdings that are worth trying, if the longer periods hold `held`.
 fn Node.grid(self, held: Lots) -> Grid {
+  // A period that can sell looks down to its lower bound, unless its survey has done that.
+  claim if @peak.sell is not none { result.least.peak <= @least_allowed.peak }
+  claim if @base.sell is not none and @survey is none { result.least.base <= @least_allowed.base }
+
   var least = @least_allowed.min(held)
   if not @can_sell(:base) { least.base = held.base }
   if not @can_sell(:peak) { least.peak = held.peak }
@@ -354,7 +369,7 @@ fn Node.new_survey(edit self, grid: Grid, definitions: Definitions) -> Survey? {
 // Returns the best of the row's first `size` amounts of peak, with `base` lots of this period's
 // own. The first of them takes `first_peak` lots of its own.
 fn Node.best_in_row(self, base: Int, first_peak: Int, size: Size) -> (Score, Lots)? {
-  require size <= @row.size
+  require size <= @row.size and first_peak <= 0
   claim if result is some((score, lots)) {
     lots.base == base
       and order_score(@base, base) is some(for_base)
@@ -396,7 +411,7 @@ spec fn was_row_no_better(base: Int, least_peak: Int, most_peak: Int, best: Scor
 // Returns the best amounts of this period's own products, if the longer periods hold `held`.
 fn Node.best_lots(edit self, held: Lots, definitions: Definitions) -> Lots {
   // Every useful amount is tried, however large, and none scores better than the result.
-  spec least = (old self).grid(held).least
+  spec least = (old self).grid(held).least.min(held)
   spec most_peak = max(old @most_useful.peak, held.peak)
   claim any Node.best_in_row(_, _, _, _) returned some((chosen, own)) {
     own == result and every total in least.base..=max(old @most_useful.base, held.base) {

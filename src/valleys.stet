@@ -22,5 +22,7 @@ pub fn Valleys.add<T: Ordered + Plain>(edit self, position: Int, value: T) {
 // Returns the lowest value below a position, and where it is, if that's lower than the position's
 // own. Otherwise it returns none, or some other value from below.
 pub fn Valleys.below<T: Plain>(self, position: Int) -> (Int, T)? {
+  claim if result is some((at, _)) { at < position }
+
   @found.get(@found.partition_point(((at, _)) => at >= position))
 }

@@ -154,6 +154,13 @@ pub fn read_prices(sheet: Sheet, needs_bids: Bool = false) -> Map<Product, Price
     }
   }
 
+  // Each product can be traded some way, and never sold for more than it costs.
+  claim if succeeds {
+    every _, listed in result {
+      if listed.bid is some(bid) { bid <= (listed.ask else bid) } else { listed.ask is not none }
+    }
+  }
+
   var prices = Map<Product, Prices>()
   for (line, row) in price_rows(sheet, needs_bids) {
     product = Product { shape: row.block, period: row.period }
