@@ -15,8 +15,10 @@ fn Curve.new(take needs: List<Mw>) -> Curve {
   Curve { needs, sums }
 }
 
-// Counts the hours that `supply` covers, given that it covers at least `known` of them.
-fn Curve.hours_covered(self, supply: Mw, known: Size = 0) -> Size {
+fn Curve.hours_covered(self, supply: Mw) -> Size { @needs.partition_point(need => need <= supply) }
+
+// This is quicker if `supply` is known to cover nearly as many hours.
+fn Curve.hours_covered_from(self, supply: Mw, known: Size) -> Size {
   var covered = known
   while covered < @needs.size and @needs[covered] <= supply { covered += 1 }
   covered
@@ -104,10 +106,10 @@ pub data Run { base: Mw, first_peak: Mw, peak_lot: Mw, size: Size }
 pub fn OpenPosition.each_fit(self, run: Run, visit: fn(Int, Fit)) {
   off_peak = @off_peak.mismatch(run.base, @off_peak.hours_covered(run.base))
   with_base = @existing + for_one_hour(run.base) * (@peak.needs.size + @off_peak.needs.size)
-  var covered: Size = 0
+  var covered = @peak.hours_covered(run.base + run.first_peak)
   for at in 0..run.size {
     peak = run.first_peak + run.peak_lot * at
-    covered = @peak.hours_covered(run.base + peak, known: covered)
+    covered = @peak.hours_covered_from(run.base + peak, known: covered)
     mismatch = off_peak + @peak.mismatch(run.base + peak, covered)
     visit(at, Fit { mismatch, bought: with_base + for_one_hour(peak) * @peak.needs.size })
   }

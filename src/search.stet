@@ -262,8 +262,8 @@ fn Node.grid(self, held: Lots) -> Grid {
   if not @can_sell(:base) { least.base = held.base }
   if not @can_sell(:peak) { least.peak = held.peak }
   if @survey is some(survey) {
-    best_sale = survey.columns[held.peak - survey.least_peak].below(held.base)
-    least.base = best_sale?.0 else held.base
+    sale_ends = survey.columns.filter_map(column => column.below(held.base)?.0)
+    least.base = sale_ends.min() else held.base
   }
 
   Grid { least, most: @most_useful.max(held) }
@@ -277,14 +277,9 @@ fn Node.start_table(edit self, row_size: Size) {
   }
 }
 
-// No amount of peak can mend such a row, so it needs little work.
-fn Node.is_oversold_month(self, base: Int) -> Bool {
-  base < @least_allowed.base and @content is :month(_, _)
-}
-
 // Fills the next row, supposing that this period's own products aren't ordered.
 fn Node.score_content(edit self, base: Int, grid: Grid, definitions: Definitions) {
-  if @is_oversold_month(base) {
+  if @content is :month(_, _) and base < @least_allowed.base {
     for edit score in @row { score = oversold }
     return
   }
@@ -307,25 +302,29 @@ fn Node.score_content(edit self, base: Int, grid: Grid, definitions: Definitions
       for edit score in @row { score = Score {} }
       for edit part in parts {
         part.score_content(base, grid, definitions)
-        part.allow_own_orders(base, grid)
+        part.allow_base_orders(base, grid)
+        part.allow_peak_orders()
         for at, score in part.row { @row[at] = @row[at].plus(score) }
       }
     }
   }
 }
 
-// This lets a product be both bought and sold, but one order for the difference always beats that.
-fn Node.allow_own_orders(edit self, base: Int, grid: Grid) {
-  if @peak.buy is some(purchase) and not @is_oversold_month(base) {
+// These two let a product be both bought and sold, but one order for the difference beats that.
+fn Node.allow_peak_orders(edit self) {
+  if @peak.buy is some(purchase) {
     var with_more: Score? = none
     for at in reverse 0..@row.size { @row[at] = purchase.best(@row[at], edit with_more) }
   }
 
-  if @peak.sell is some(sale) and not @is_oversold_month(base) {
+  if @peak.sell is some(sale) {
     var with_more: Score? = none
     for at in 0..@row.size { @row[at] = sale.best(@row[at], edit with_more) }
   }
+}
 
+// Base comes first, since whole lots of peak would give a survey's columns many more valleys.
+fn Node.allow_base_orders(edit self, base: Int, grid: Grid) {
   if @base.buy is some(purchase) {
     for at in 0..@row.size { @row[at] = purchase.best(@row[at], edit @with_more_base[at]) }
   }
@@ -358,7 +357,7 @@ fn Node.new_survey(edit self, grid: Grid, definitions: Definitions) -> Survey? {
   @start_table(grid.row_size())
   for base in reverse grid.least.base..grid.most.base + 1 {
     @score_content(base, grid, definitions)
-    @allow_own_orders(base, grid)
+    @allow_base_orders(base, grid)
     from_none = sale.per_order.plus(Score { cost: sale.lot_cost * -base })
     for at, score in @row { columns[at].add(base, score.plus(from_none)) }
   }
