@@ -4,8 +4,8 @@ Covers an hourly electricity forecast with whole lots of yearly, quarterly and m
 blocks. It prints an order list and each month's remaining shortage and surplus, and flags any month
 that's outside its coverage limits.
 
-Of all possible order lists, it picks the one with the least mismatch (hourly shortage plus hourly
-surplus). Ties go to the fewest orders, and then to the lowest cost.
+Of all allowed order lists, it picks the one with the least mismatch (hourly shortage plus hourly
+surplus). Ties go to the fewest orders, and then to the lowest net cost.
 
 ## Running it
 
@@ -15,9 +15,10 @@ surplus). Ties go to the fewest orders, and then to the lowest cost.
     tmp/main example --keep-limits --min-gain 500
     tmp/main example --hourly > tmp/hours.csv
 
+- `--sell` lets the plan sell whole lots as well as buy them.
 - `--keep-limits` first has as few months outside their limits as it can, even at more mismatch. But it
-  leaves no month further outside than the plan without the option does, with the same `--min-gain`.
-  The distance is the exact energy below the lower limit or above the upper one.
+  leaves no month further outside than the plan without the option does, with the same `--min-gain`
+  and `--sell`. The distance is the exact energy below the lower limit or above the upper one.
 - `--min-gain MWH` only adds an order if it removes more than that much mismatch, or if
   `--keep-limits` needs it.
 - `--hourly` prints each hour's balance as CSV in place of the summary. A positive remainder is a
@@ -39,6 +40,27 @@ A line has each name once, in its file's order. The last has each March and Octo
 that has no clock change dated in it, in calendar order. These lines also go to standard error,
 before the flags, and with `--hourly` they go only there.
 
+## Selling
+If the example's load falls from 50 MW to 15, it holds too much base:
+
+    python3 example/make_forecast.py 15 > example/forecast.csv
+    tmp/main example --sell --min-gain 1000
+
+    Order             Lots      MW  Hours          MWh  EUR/MWh            EUR
+    sell base 2028       4  -4.000  8,784  -35,136.000    80.90  -2,842,502.40
+    buy peak 2028        2   2.000  3,120    6,240.000    90.80     566,592.00
+    buy base 2028-Q4     3   3.000  2,209    6,627.000    91.20     604,382.40
+    Total                                  -22,269.000           -1,671,528.00
+
+Once you've made that sale, add `base,2028,-4` to purchases.csv. Existing and proposed amounts are
+net, so a month's cover can be negative, and it's then UNDER.
+
+`--sell` needs the bid column in prices.csv. A month's holding of base is the net MW of all the past
+trades and proposed orders of base that deliver in it, and likewise for peak. No list leaves a
+holding below zero, or lower than it was if it's below zero already. So June can be sold out of a
+year that you hold, or out of a quarter that the same list buys, but base never covers a sale of
+peak, nor peak one of base.
+
 ## The input folder
 
 | File | Columns | A row |
@@ -46,7 +68,7 @@ before the flags, and with `--hourly` they go only there.
 | forecast.csv | `date,hour,mw` | `2028-01-01,00:00,47.735` |
 | clock-changes.csv | `date,from,to` | `2028-10-29,03:00,02:00` |
 | blocks.csv | `block,days,hours,lot_mw` | `peak,Mon-Fri,08:00-20:00,1` |
-| prices.csv | `block,period,eur_per_mwh` | `base,2028-Q1,92.10` |
+| prices.csv | `block,period,eur_per_mwh,bid_eur_per_mwh` | `base,2028-Q1,92.10,91.60` |
 | purchases.csv | `block,period,mw` | `peak,2028,2.5` |
 | limits.csv | `period,min_percent,max_percent` | `2028-01,97,103` |
 
@@ -54,11 +76,13 @@ before the flags, and with `--hourly` they go only there.
   begins. So 02:00 is missing on the spring day, and comes twice on the autumn day.
 - blocks.csv has one row for `base` and one for `peak`. Peak may have several ranges, as in
   `Mon-Wed Fri` and `07:00-10:00 17:00-20:00`.
-- A product can be bought if it has a price and the forecast covers all of its months.
+- You pay `eur_per_mwh` to buy, and get `bid_eur_per_mwh` for selling. The bid column is optional.
+  Either price may be empty, but not both, and a bid can't be above its buying price.
+- A product can be traded one way if it has that price and the forecast covers all of its months.
 - Every month needs limits: its own, or else its quarter's, or else its year's. They bound existing
   plus proposed energy as a share of the forecast, and include both ends.
-- Power is 0 to 1,000,000 MW, with up to three decimals. Prices are within ±100,000, and limits are
-  0 to 1,000%, both with up to two.
+- Power is 0 to 1,000,000 MW, or down to -1,000,000 for a past sale in purchases.csv, with up to
+  three decimals. Prices are within ±100,000, and limits are 0 to 1,000%, both with up to two.
 - If semicolons separate a file's columns, its numbers have decimal commas. Other columns are
   ignored.
 
@@ -66,6 +90,11 @@ Time grows with the square of the load in lots. With all 34 products on offer, a
 takes about 1 s, at 5,000 about 20 s, and at 13,000 nearly three minutes and 30 MB. Fewer products
 are quicker, and `--keep-limits`, which searches twice, takes about four times as long. It warns
 before a search that may take minutes, which `slow/warning.py tmp/main` checks against the clock.
+
+`--sell` takes three to five times as long as planning your load or your holding from nothing,
+whichever is larger, or about seven if some months hold it all and others nothing. At 5,000 lots it
+takes about a minute and 30 MB. Memory can grow with the square too if base only has bids, peak has
+most of the hours and the lots differ in size: 2,000 lots then took 240 MB.
 
 ## What's proved, and what's tested
 
@@ -75,30 +104,38 @@ Proved, for every run that finishes:
   block only in the peak ones.
 - **The forecast.** One that's accepted is whole months that follow each other, with exactly those
   hours. Every row is used once, with its own hour and amount, and nothing is filled in.
-- **The other files.** The plan's purchases, prices, lot sizes, peak days and hours, and clock
-  changes are those in the rows of their files, with none lost or added.
-- **The balance.** In every hour, existing purchases plus the listed orders plus the remainder equal
-  the forecast. A month's totals are the sums of its hours, and a surplus never cancels a shortage.
+- **The other files.** The plan's past trades, prices, bids, lot sizes, peak days and hours, and
+  clock changes are those in the rows of their files, with none lost or added. No accepted bid is
+  above its buying price.
+- **The balance.** In every hour, past trades plus the listed purchases, less the listed sales, plus
+  the remainder equal the forecast. A month's totals are the sums of its hours, and a surplus never
+  cancels a shortage.
 - **Flags.** A month's limits are its own in limits.csv, or else its quarter's, or else its year's.
   Its row is marked UNDER exactly when it's below them, and OVER exactly when it's above. Such a
   month always gets a warning, and never exit code 0.
 - **What was left out.** Each purchase and limit with no month in the forecast is named on standard
   error, and so is each March and October of the forecast that has no clock change.
-- **The search's reach.** A month's bound on lots of a shape that has a price is enough to cover
-  most of the hours that the search has for it, and with `--keep-limits` to reach its lower limit. A
-  longer period's bound is at least its parts'. In choosing a period's lots, the search tries every
-  amount of base and peak up to that bound, however large, and keeps the one that scores best.
-- **Orders.** An order's power is a whole number of lots. Its MWh are that power times its hours,
-  and its cost is within half a cent of its price times its MWh.
+- **The search's reach.** A month's bound on lots of a shape that has a buying price is enough to
+  cover most of the hours that the search has for it, and with `--keep-limits` to reach its lower
+  limit, even after selling all that it can of the other shape. With `--sell`, its lower bound is all
+  the whole lots that it holds, if a bid covers it. A longer period's bounds include its parts'. In
+  choosing a period's lots, the search tries every amount of base and peak from what's held up to
+  the upper bound, however large, and keeps the best score of all that it tries.
+- **Orders.** An order's power is a whole number of lots, and negative for a sale. Its MWh are that
+  power times its hours, and its cost is within half a cent of its price times its MWh. With
+  `--sell`, its row begins with "sell" if its power is negative, and otherwise with "buy".
 - **The output.** Once the input is accepted, the plan for that folder and those options is printed
   in full, or else the exit code is 3. The summary's tables have a row for each order and each
   month, and a month's row has its name, shortage and surplus. `--hourly` has a line for each hour.
 
-Checked on every run: each order has its product's listed price and lot size, delivers only in
-months that have a forecast, and has as many hours as its block delivers in. It's proved to follow
-that an order's MWh are what it delivers hour by hour, and that the orders' MWh add up to the
-months' proposed energy. With `--keep-limits`, it's also checked that no month is further outside
-its limits than in the plan without the option.
+Checked on every run: each order has its product's lot size and listed price (the bid, for a sale),
+delivers only in months that have a forecast, and has as many hours as its block delivers in. It's
+proved to follow that an order's MWh are what it delivers hour by hour, and that the orders' MWh add
+up to the months' proposed energy. With `--keep-limits`, it's also checked that no month is further
+outside its limits than in the plan without the option.
+
+Every run also checks that nothing is sold without `--sell`, that no product is listed twice, and
+that no holding ends below zero and lower than it was.
 
 Only tested:
 - That the plan is the best one: that the scores are right, nothing beyond the bounds is better, and
@@ -109,6 +146,10 @@ Only tested:
   (50 with `--keep-limits`). Larger loads are tested where the answer is known beforehand, for
   years, quarters and months: with over 66,000 lots in each order of one shape, over 1,100 in each
   of both, and up to 18,000 to reach a lower limit.
+- The same for sales, including that the search looks all the way down to its lower bounds. With
+  bids and past sales, 840 more cases try every list of up to four products, and 240 use the plain
+  search, for up to 10 lots (4 with `--keep-limits`). test/best.py adds eight years of up to 40 lots
+  (25 with `--keep-limits`). Known answers have over 16,000 lots in each order of one shape.
 - What comes before the proofs: finding a file in the folder, splitting it into rows, and reading
   the dates, periods, numbers and names in its cells. So is that valid input is accepted.
 - What comes after them: the other cells of each row, the total rows, the mismatch line, the

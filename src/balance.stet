@@ -1,4 +1,4 @@
-// Sets purchases against the forecast, by the hour and by the month.
+// Sets purchases and sales against the forecast, by the hour and by the month.
 import time { YearMonth }
 import ./blocks { Block, PeakHours }
 import ./calendar { Hour }

@@ -1,4 +1,4 @@
-// What a month still needs after its existing purchases, arranged so that the search can work out
+// What a month still needs after its past trades, arranged so that the search can work out
 // the mismatch of any amount of base and peak without visiting each hour.
 import ./blocks { Shape }
 import ./coverage { Distance, Limits }
