@@ -1,13 +1,15 @@
 # Notes
 
 ## Open questions for the owner
-None.
+- Should a month before `--from` still be flagged? You called those months done with, but SPEC.md
+  says that a month outside its limits is always flagged. So it has no row in the table, but it
+  still gets its warning on standard error and exit code 1, though no order can mend it.
 
 ## Rules that must always hold
 1. A block delivers in exactly its defined hours, including on days with 23 or 25 of them.
 2. In every hour, past trades plus proposed purchases, less proposed sales, plus the remainder equal
    the forecast.
-3. A month outside its coverage limits is always flagged, and no other month is.
+3. A month outside its coverage limits is always flagged, even before `--from`, and no other is.
 4. I'm only told to trade whole lots, to buy only what has a buying price, and never to trade power
    for a month that I gave no forecast for.
 5. No other allowed list follows my forecast more closely, unless I asked for something else first.
@@ -18,6 +20,8 @@ None.
 9. `--keep-limits` never leaves a month further outside its limits than it would be without the
    option.
 10. I'm never told to sell more base or peak than I'd hold in any month, or anything that has no bid.
+11. I'm never told to buy or sell a product that delivers before the month of `--from`.
+12. `--from` with the forecast's first month gives the same answers as leaving the option out.
 
 ## Other rules
 - Mismatch is each hour's shortage or surplus, added up in MWh. The two weigh the same, and don't
@@ -27,6 +31,8 @@ None.
 - The plan only sells with `--sell`. Without it, what's already overbought shows as surplus.
 - A list has each product at most once, bought or sold.
 - A negative purchase is a past sale, and counts on every run, even if it leaves a holding below zero.
+- The months before `--from` are still part of the forecast. They need all their hours and their
+  limits, a missing clock change in one is named, and a purchase or limit for one isn't "outside".
 - A public holiday is a peak day if it falls on a peak weekday.
 - The search is exact however large the load, and however long that takes.
 - An existing purchase needn't be whole lots. It counts in the months that have a forecast.
