@@ -1,15 +1,26 @@
 // The search only proposes orders. All that's reported about them is worked out here, hour by hour.
+import time { YearMonth }
 import ./balance { MonthBalance }
 import ./blocks { Shape }
 import ./orders { Order }
 import ./portfolio { Portfolio }
 import ./search { Goals }
 
-pub data Plan { orders: List<Order>, months: List<MonthBalance> }
+// `from` is the first month that can still be traded. `months` has the earlier ones too, since they
+// may have to be flagged.
+pub data Plan { orders: List<Order>, months: List<MonthBalance>, from: YearMonth? }
 
-pub fn Plan.new(portfolio: Portfolio, goals: Goals = Goals {}) -> Plan {
-  claim identical(result.orders, search.best_orders(portfolio, goals))
+pub fn Plan.new(portfolio: Portfolio, goals: Goals = Goals {}, from: YearMonth? = none) -> Plan {
+  claim result.from == from
+  claim identical(result.orders, search.best_orders(portfolio, goals, from))
   claim every order in result.orders { orders.is_on_offer(order.offer, portfolio) }
+
+  // No order delivers before the first month that can be traded.
+  claim every order in result.orders {
+    every month: YearMonth {
+      if from is some(first) and order.offer.product.period.has(month) { month >= first }
+    }
+  }
 
   // Nothing is sold unless that was asked for, and then only at its bid.
   claim every order in result.orders {
@@ -39,11 +50,15 @@ pub fn Plan.new(portfolio: Portfolio, goals: Goals = Goals {}) -> Plan {
   claim result.orders.sum(order => order.kwh())
     == result.months.sum(month => month.hours.sum(hour => hour.proposed.units))
 
-  proposed = search.best_orders(portfolio, goals)
+  proposed = search.best_orders(portfolio, goals, from)
   if proposed.any(
     order => orders.offer_for(order.offer.product, order.offer.side, portfolio) != order.offer
   ) {
     panic("the search proposed something that isn't on offer")
+  }
+
+  if proposed.any(order => order.offer.product.period.has_begun(from)) {
+    panic("the search proposed a product whose delivery has begun")
   }
 
   if not goals.sell and proposed.any(order => order.offer.side is :sell) {
@@ -67,13 +82,13 @@ pub fn Plan.new(portfolio: Portfolio, goals: Goals = Goals {}) -> Plan {
       == given.demand.sum(demand => orders.kw_of(proposed, demand.hour, peak))
   }
 
-  Plan { orders: proposed, months }
+  Plan { orders: proposed, months, from }
 }
 
 // Keeping the limits leaves no month further outside them, and so flags none that wasn't flagged.
-pub proof fn keeping_limits_harms_no_month(portfolio: Portfolio, goals: Goals) {
-  claim if Plan(portfolio, Goals { ..goals, keep_limits: false }) returns usual
-      and Plan(portfolio, Goals { ..goals, keep_limits: true }) returns kept {
+pub proof fn keeping_limits_harms_no_month(portfolio: Portfolio, goals: Goals, from: YearMonth?) {
+  claim if Plan(portfolio, Goals { ..goals, keep_limits: false }, from) returns usual
+      and Plan(portfolio, Goals { ..goals, keep_limits: true }, from) returns kept {
     every m, month in kept.months {
       month.energy_outside_limits() <= usual.months[m].energy_outside_limits()
         and (usual.months[m].is_outside_limits() or not month.is_outside_limits())

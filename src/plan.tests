@@ -4,7 +4,7 @@
 import random
 import ./balance { Totals }
 import ./coverage { Limits, Percent }
-import ./fixtures { block, peak_between, portfolio_of, product }
+import ./fixtures { block, month_of, peak_between, portfolio_of, product }
 import ./portfolio { Prices }
 import ./units { EurPerMwh, Mw, Price }
 
@@ -70,7 +70,8 @@ data Market {
   quotes: List<Quote>,
   months: List<Month>,
   top_mw: Int = 3,
-  short_mw: Int = 0,  // No holding is further below zero than this.
+  short_mw: Int = 0,        // No holding is further below zero than this.
+  from: YearMonth? = none,  // This is for the program. The model just has fewer quotes.
 }
 
 data Outcome {
@@ -165,6 +166,7 @@ data Draw {
   top_mw: Int = 3,
   pattern_count: Size = 3,  // The months share this many daily patterns of demand.
   has_sales: Bool = false,  // There are bids, past sales and larger holdings.
+  has_begun: Bool = false,  // Trading starts in any month of the forecast.
 }
 
 const any_limits: List<(Int, Int)> = [
@@ -273,10 +275,17 @@ fn random_case(seed: Int, draw: Draw, quote_count: Size) -> (Portfolio, Market) 
 
   // What reaches outside the forecast keeps its price, but no list may have it.
   quotes.retain(quote => draw.forecast.covers(quote.span))
-  (
-    given,
-    Market { quotes, months, top_mw: draw.top_mw, short_mw: if draw.has_sales { 1 } else { 0 } },
-  )
+
+  // Nor may a list have what delivers in any month before trading starts.
+  var start: YearMonth? = none
+  if draw.has_begun {
+    number = draw.forecast.first + rng.below(months.size)
+    quotes.retain(quote => quote.span.first >= number)
+    start = month_of(month_span(number).name())
+  }
+
+  short_mw = if draw.has_sales { 1 } else { 0 }
+  (given, Market { quotes, months, top_mw: draw.top_mw, short_mw, from: start })
 }
 
 fn Market.lots_of(self, plan: Plan) -> List<Int> {
@@ -290,7 +299,7 @@ fn Market.lots_of(self, plan: Plan) -> List<Int> {
 // Lists that tie may leave different distances, so these come from the program's own usual plan.
 fn Market.set_usual_distances(edit self, given: Portfolio, goals: Goals) {
   if not goals.keep_limits { return }
-  lots = @lots_of(Plan(given, Goals { ..goals, keep_limits: false }))
+  lots = @lots_of(Plan(given, Goals { ..goals, keep_limits: false }, @from))
   for edit month in @months {
     month.usual_distance = Market { quotes: @quotes, months: [month] }.outcome(lots).distance
   }
@@ -395,7 +404,7 @@ fn expect_best(seed: Int, goals: Goals, draw: Draw = Draw {}) {
   quote_count = (if goals.keep_limits { 4 } else { 5 }) - if draw.has_sales { 1 } else { 0 }
   var (given, market) = random_case(seed, draw, quote_count)
   market.set_usual_distances(given, goals)
-  ours = market.outcome_of(Plan(given, goals))
+  ours = market.outcome_of(Plan(given, goals, market.from))
   expect market.every_outcome(goals).map(other => other.rank(goals)).min() == ours.rank(goals)
 }
 
@@ -483,7 +492,7 @@ test "the plain search agrees with trying every list" {
 }
 
 // Any stretch of 2027 to 2029 is forecast, and a half or all of those years' products are priced.
-fn expect_best_of_many(seed: Int, goals: Goals, top_mw: Int) {
+fn expect_best_of_many(seed: Int, goals: Goals, top_mw: Int, has_begun: Bool = false) {
   var rng = random.new(-seed)
   first = 1 - rng.below(5)
   forecast = Span { first, last: first + [2, 5, 11, 15, 19][rng.below(5)] }
@@ -496,11 +505,12 @@ fn expect_best_of_many(seed: Int, goals: Goals, top_mw: Int) {
     top_mw,
     pattern_count: 2 + rng.below(8),
     has_sales: goals.sell,
+    has_begun,
   }
 
   var (given, market) = random_case(seed, draw, spans.size * (1 + rng.below(2)))
   market.set_usual_distances(given, goals)
-  expect market.outcome_of(Plan(given, goals)).rank(goals) == market.best_rank(goals)
+  expect market.outcome_of(Plan(given, goals, market.from)).rank(goals) == market.best_rank(goals)
 }
 
 test "the best list is found among all the products, for up to 20 lots of demand" {
@@ -549,4 +559,23 @@ test "the best purchases and sales are found among all the products" {
   set_time_limit(120s)
   goals = Goals { ..each(all_goals), sell: true }
   expect_best_of_many(each(0..60), goals, top_mw: if goals.keep_limits { 4 } else { 10 })
+}
+
+test "from any month on, no list of the products that haven't begun is better" {
+  set_time_limit(120s)
+  draw = Draw {
+    forecast: Span { first: 0, last: 3 },
+    spans: first_quarter + [month_span(0)],
+    limits: any_limits,
+    has_sales: true,
+    has_begun: true,
+  }
+
+  expect_best(each(0..40), Goals { ..each(all_goals), sell: each(false, true) }, draw)
+}
+
+test "from any month on, the best list is found among all the products" {
+  set_time_limit(120s)
+  goals = Goals { ..each(all_goals), sell: each(false, true) }
+  expect_best_of_many(each(0..30), goals, top_mw: 4, has_begun: true)
 }

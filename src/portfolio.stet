@@ -3,7 +3,7 @@ import time { YearMonth }
 import ./blocks { Block, Definitions, Product, Shape }
 import ./calendar { ClockChanges, Hour }
 import ./coverage { Limits }
-import ./period { Period }
+import ./period { Period, is_past }
 import ./units { Mw, Power, Price }
 
 pub data Demand { hour: Hour, power: Power }
@@ -36,6 +36,11 @@ pub fn Portfolio.has_forecast_for(self, period: Period) -> Bool {
   }
 
   period.months().all(month => @months.any(forecast => forecast.month == month))
+}
+
+// Cuts the earlier months out of the forecast, so that nothing that delivers in one is on offer.
+pub fn Portfolio.starting(self, from: YearMonth?) -> Portfolio {
+  Portfolio { ..self, months: @months.filter(forecast => not is_past(forecast.month, from)) }
 }
 
 // The net power of one shape that past trades deliver in a month.

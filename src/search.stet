@@ -484,22 +484,24 @@ fn closest_orders(portfolio: Portfolio, goals: Goals) -> List<Order> {
   search(portfolio, Goals { ..goals, keep_limits: false }, usual: [])
 }
 
-// Each period's orders come before those of its parts.
-pub fn best_orders(portfolio: Portfolio, goals: Goals) -> List<Order> {
+// Each period's orders come before those of its parts. None of them delivers before `from`.
+pub fn best_orders(portfolio: Portfolio, goals: Goals, from: YearMonth? = none) -> List<Order> {
+  spec usual_orders = closest_orders(portfolio.starting(from), goals)
   claim if goals.keep_limits {
-    every at, usual in balance.with_orders(portfolio, closest_orders(portfolio, goals)) {
+    every at, usual in balance.with_orders(portfolio, usual_orders) {
       balance.with_orders(portfolio, result)[at].energy_outside_limits()
         <= usual.energy_outside_limits()
     }
   } else {
-    identical(result, closest_orders(portfolio, goals))
+    identical(result, usual_orders)
   }
 
-  closest = closest_orders(portfolio, goals)
+  remaining = portfolio.starting(from)
+  closest = closest_orders(remaining, goals)
   if not goals.keep_limits { return closest }
 
   usual = balance.with_orders(portfolio, closest)
-  list = search(portfolio, goals, usual)
+  list = search(remaining, goals, usual)
   for at, month in balance.with_orders(portfolio, list) {
     if month.distance() > usual[at].distance() {
       panic("the closest list worsens no month, so the best one can't")
