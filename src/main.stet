@@ -89,7 +89,7 @@ fn main() -> u8 {
             } else {
               report.summary(plan, given, asked.sell)
             }
-          and notices == report.notices(given)
+          and notices == report.notices(given, plan.from)
       }
     }
   }
@@ -123,5 +123,5 @@ fn main() -> u8 {
     report.summary(plan, portfolio, with_sides: options.sell)
   }
 
-  print_and_flag(output, plan, report.notices(portfolio))
+  print_and_flag(output, plan, report.notices(portfolio, plan.from))
 }

@@ -5,6 +5,19 @@ import ./blocks { Product }
 import ./period { Period }
 import ./portfolio { Portfolio }
 
+// What also delivers outside the forecast is left to `unusable_prices`.
+pub fn begun_products(portfolio: Portfolio, from: YearMonth?) -> List<Product> {
+  claim every product: Product {
+    result.has(product)
+      == (portfolio.prices.has(product)
+        and product.period.has_begun(from)
+        and portfolio.has_forecast_for(product.period))
+  }
+
+  begun = portfolio.prices.keys().filter(product => product.period.has_begun(from))
+  begun.filter(product => portfolio.has_forecast_for(product.period))
+}
+
 pub fn unusable_prices(portfolio: Portfolio) -> List<Product> {
   portfolio.prices.keys().filter(product => not portfolio.has_forecast_for(product.period))
 }

@@ -1,37 +1,53 @@
 // Writes a plan out for the trader.
 import csv
+import time { YearMonth }
 import unicode { Align }
 import ./balance { HourBalance, MonthBalance, Totals }
 import ./calendar
 import ./coverage { Percent, Status }
 import ./omissions
 import ./orders { Order }
+import ./period { is_past }
 import ./plan { Plan }
 import ./portfolio { Portfolio }
 
 // `with_sides` begins each order with "buy" or "sell".
 pub fn summary(plan: Plan, portfolio: Portfolio, with_sides: Bool = false) -> Text {
-  spec month_table = format_rows(month_rows(plan.months))
+  spec month_table = format_rows(month_rows(shown(plan.months, plan.from)))
   claim result.starts_with(
     "Proposed orders\n{order_table(plan.orders, with_sides)}\nMonths, in MWh\n{month_table}"
   )
-  claim result.ends_with(notice_lines(portfolio))
+  claim result.ends_with(notice_lines(portfolio, plan.from))
 
-  before = totals_of(balance.of_months(portfolio, [])).mismatch()
-  after = totals_of(plan.months).mismatch()
+  months = shown(plan.months, plan.from)
+  before = totals_of(shown(balance.of_months(portfolio, []), plan.from)).mismatch()
+  after = totals_of(months).mismatch()
   var text = "Proposed orders\n{order_table(plan.orders, with_sides)}\n"
-  text.add("Months, in MWh\n{format_rows(month_rows(plan.months))}\n")
+  text.add("Months, in MWh\n{format_rows(month_rows(months))}\n")
   text.add("Mismatch: {amount(before)} MWh now, {amount(after)} MWh with these orders.\n")
-  text.add(notice_lines(portfolio))
+  text.add(notice_lines(portfolio, plan.from))
   text
 }
 
-fn notice_lines(portfolio: Portfolio) -> Text {
-  notices(portfolio).map(line => "{line}\n").join("")
+fn shown(months: [MonthBalance], from: YearMonth?) -> List<MonthBalance> {
+  claim result == match from {
+    some(first) => months.filter(month => month.month >= first)
+    none => months
+  }
+
+  months.filter(month => not is_past(month.month, from))
+}
+
+fn notice_lines(portfolio: Portfolio, from: YearMonth?) -> Text {
+  notices(portfolio, from).map(line => "{line}\n").join("")
 }
 
 // Names what was left out of the plan.
-pub fn notices(portfolio: Portfolio) -> List<Text> {
+pub fn notices(portfolio: Portfolio, from: YearMonth?) -> List<Text> {
+  claim every product in omissions.begun_products(portfolio, from) {
+    result.any(line => line.contains("{product}"))
+  }
+
   claim every product in omissions.uncounted_purchases(portfolio) {
     result.any(line => line.contains("{product}"))
   }
@@ -44,10 +60,12 @@ pub fn notices(portfolio: Portfolio) -> List<Text> {
     result.any(line => line.contains("{month}"))
   }
 
+  begun = omissions.begun_products(portfolio, from)
   prices = omissions.unusable_prices(portfolio)
   purchases = omissions.uncounted_purchases(portfolio)
   limits = omissions.unused_limits(portfolio)
-  notice("Not considered, since they deliver outside the forecast", prices)
+  notice("Not considered, since their delivery has begun", begun)
+    + notice("Not considered, since they deliver outside the forecast", prices)
     + notice("Purchases not counted, since they are outside the forecast", purchases)
     + notice("Limits not used, since they are outside the forecast", limits)
     + notice("No clock change is listed for", omissions.missing_clock_changes(portfolio))
@@ -193,9 +211,9 @@ spec fn csv_lines(rows: [List<Text>]) -> [u8] {
 }
 
 pub fn hourly_csv(plan: Plan) -> Text {
-  claim result == csv_lines(hourly_rows(plan.months))
+  claim result == csv_lines(hourly_rows(shown(plan.months, plan.from)))
 
-  rows = hourly_rows(plan.months)
+  rows = hourly_rows(shown(plan.months, plan.from))
   var out = csv.Writer.for_programs(',', line_ending: :lf)
   for at, row in rows {
     invariant out.pending_text() == csv_lines(rows[..at])

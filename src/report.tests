@@ -1,4 +1,4 @@
-import ./fixtures { asking, block, portfolio_of, product, weekday_peak }
+import ./fixtures { asking, block, forecast_text, month_of, portfolio_of, product, weekday_peak }
 import ./search { Goals }
 import ./units { Eur, Mw, Power }
 
@@ -28,6 +28,35 @@ test "the summary has the orders, the months and the flags" {
     Not considered, since they deliver outside the forecast: base 2028-Q1.
 
     """
+}
+
+test "the tables and the mismatch begin with the plan's first month, and what has begun is named" {
+  var given = portfolio_of("2028-01", "2028-03", _ => 10)
+  given.existing = [block("base 2028-Q1", 9)]
+  given.prices[product("base 2028-Q1")] = asking(90)
+  given.prices[product("base 2028-01")] = asking(98)
+  given.prices[product("base 2028-02")] = asking(96)
+  given.prices[product("base 2028-03")] = asking(82)
+  plan = Plan(given, from: month_of("2028-02"))
+  expect summary(plan, given) == """
+    Proposed orders
+    Buy           Lots     MW  Hours        MWh  EUR/MWh         EUR
+    base 2028-02     1  1.000    696    696.000    96.00   66,816.00
+    base 2028-03     1  1.000    743    743.000    82.00   60,926.00
+    Total                             1,439.000           127,742.00
+
+    Months, in MWh
+    Month      Forecast    Existing   Proposed  Shortage  Surplus    Cover   Limits  Flag
+    2028-02   6,960.000   6,264.000    696.000     0.000    0.000  100.00%  90-110%
+    2028-03   7,430.000   6,687.000    743.000     0.000    0.000  100.00%  90-110%
+    Total    14,390.000  12,951.000  1,439.000     0.000    0.000
+
+    Mismatch: 1,439.000 MWh now, 0.000 MWh with these orders.
+    Not considered, since their delivery has begun: base 2028-Q1, base 2028-01.
+
+    """
+  hours = forecast_text("2028-02", "2028-03", "10.000,9.000,1.000,0.000")
+  expect hourly_csv(plan).lines()[1..] == hours.lines()[1..]
 }
 
 fn cover_and_flag(demand: Power, bought: Mw) -> Text {
