@@ -1,6 +1,7 @@
 import cli
 import io
 import system
+import time { YearMonth }
 import ./input/folder
 import ./plan { Plan }
 import ./report
@@ -15,13 +16,16 @@ const exit_output_lost: u8 = 3
 // with 1 if a month is outside its coverage limits.
 data Options {
   folder: cli.File,
+  from: YearMonth?,    // the first month that can still be traded, such as 2028-04
   sell: Bool,          // also sell whole lots that aren't needed, at the bids in prices.csv
   keep_limits: Bool,   // accept more mismatch to keep months within their coverage limits
   min_gain: Gain = 0,  // only add an order if it removes more than this much mismatch
   hourly: Bool,        // print each hour's balance as CSV, in place of the summary
 }
 
-Options is cli.Cli { folder as "FOLDER", min_gain as "--min-gain MWH" }
+Options is cli.Cli {
+  folder as "FOLDER", from as "--from MONTH", min_gain as "--min-gain MWH"
+}
 
 fn complain(exit_code: u8, message: Str) -> u8 {
   claim any io.report(_, line) returned _ { line == "powerplan: {system.unquoted_line(message)}" }
@@ -82,14 +86,14 @@ fn main() -> u8 {
 
         from == asked.folder.path()
           and needs_bids == asked.sell
-          and plan == Plan(given, wanted)
+          and plan == Plan(given, wanted, asked.from)
           and output
             == if asked.hourly {
               report.hourly_csv(plan)
             } else {
               report.summary(plan, given, asked.sell)
             }
-          and notices == report.notices(given, plan.from)
+          and notices == report.notices(given, asked.from)
       }
     }
   }
@@ -97,9 +101,16 @@ fn main() -> u8 {
   // A valid command line always has its folder read.
   claim after cli.read<Options>(_, _, _, _, _) returned _ { folder.read_portfolio called }
 
-  // Once the input is accepted, the plan is printed, and decides the exit code.
-  claim after folder.read_portfolio(_, _) returned _ {
-    any print_and_flag(_, _) returned code { result == code }
+  // Once the folder is accepted, only a --from outside its forecast is refused. Otherwise the plan
+  // is printed, and decides the exit code.
+  claim after cli.read<Options>(_, _, _, _, _) returned asked {
+    folder.read_portfolio failed _ or any folder.read_portfolio(_, _) returned given {
+      if asked.from is none or given.months.any(forecast => forecast.month == asked.from) {
+        any print_and_flag(_, _) returned code { result == code }
+      } else {
+        result == exit_bad_input and print_and_flag never called
+      }
+    }
   }
 
   claim if folder.read_portfolio failed _ {
@@ -111,12 +122,16 @@ fn main() -> u8 {
     return complain(exit_bad_input, e.message)
   }
 
+  if options.from is some(month) and not portfolio.has_forecast_for(:month(month)) {
+    return complain(exit_bad_input, "--from {month} isn't a month of the forecast")
+  }
+
   goals = Goals { keep_limits: options.keep_limits, min_gain: options.min_gain, sell: options.sell }
-  if search.may_take_minutes(portfolio, goals) {
+  if search.may_take_minutes(portfolio.starting(options.from), goals) {
     Log.line("powerplan: so many lots may take minutes or more. Is the forecast in MW, not kW?")
   }
 
-  plan = Plan(portfolio, goals)
+  plan = Plan(portfolio, goals, options.from)
   output = if options.hourly {
     report.hourly_csv(plan)
   } else {

@@ -329,17 +329,24 @@ fn set_market(prices: Str, purchases: Str) {
   set_rows("purchases", purchases)
 }
 
-fn set_february(peak: Int, off_peak: Int) {
-  rows = calendar.hours_of_month(month_of("2028-02"), Map()).map(hour => {
+fn two_level_rows(month: Str, peak: Int, off_peak: Int) -> Text {
+  rows = calendar.hours_of_month(month_of(month), Map()).map(hour => {
     mw = if weekday_peak().has(hour) { peak } else { off_peak }
     "{hour.date},{calendar.clock_text(hour.start)},{mw}"
   })
 
-  set_rows("forecast", rows.join("\n"))
+  rows.join("\n")
+}
+
+fn set_february(peak: Int, off_peak: Int) {
+  set_rows("forecast", two_level_rows("2028-02", peak, off_peak))
 }
 
 fn set_second_quarter(april: Str, may: Str, june: Str) {
-  months = [("2028-04", april), ("2028-05", may), ("2028-06", june)]
+  set_months([("2028-04", april), ("2028-05", may), ("2028-06", june)])
+}
+
+fn set_months(months: [(Str, Str)]) {
   texts = months.map(((month, mw)) => forecast_text(month, month, mw))
   set_rows("forecast", texts.join("").replace("date,hour,mw\n", ""))
 }
@@ -524,5 +531,204 @@ test "--sell needs the bid column, though it may be empty" with scenarios {
     set_market("base,2028-10,90,", purchases: "base,2028,11")
     run = run_command("in --sell")
     expect run.exit_code == 0 and run.stdout.starts_with("Proposed orders\nNone.\n")
+  })
+}
+
+fn set_first_quarter() {
+  write_file("in/forecast.csv", forecast_text("2028-01", "2028-03", "10"))
+  set_rows("clock-changes", "2028-03-26,02:00,03:00")
+  prices = "base,2028-Q1,90,\nbase,2028-01,98,\nbase,2028-02,96,\nbase,2028-03,82,"
+  set_market(prices, purchases: "base,2028-Q1,9")
+}
+
+test "--from with the forecast's first month changes nothing" with scenarios {
+  with_october(() => {
+    set_first_quarter()
+    expect run_command("in --from 2028-01").stdout.contains("base 2028-Q1     1  1.000  2,183")
+    command = "in {each("", "--hourly", "--sell --keep-limits --min-gain 1000")}"
+    expect run_command("{command} --from 2028-01") == run_command(command)
+  })
+}
+
+test "--from has to be a month of the forecast" with scenarios {
+  with_october(() => {
+    set_first_quarter()
+    for month in ["2027-12", "2028-04", "2029-02"] {
+      stderr = "powerplan: --from {month} isn't a month of the forecast\n"
+      expect run_command("in --from {month}") == CommandResult { exit_code: 2, stderr }
+    }
+
+    for text in ["2028-Q1", "2028", "2028-2", "2028-13", "2028-02-01", "28-02", "2028-+2", ""] {
+      run = run_command("in --from {text}")
+      expect (run.exit_code, run.stdout) == (2, "") and run.stderr.lines()[0].contains("--from")
+    }
+  })
+}
+
+test "--from still sells April out of a year that's held, and names a bid that has begun"
+    with scenarios {
+  stdout = """
+    Proposed orders
+    Order              Lots      MW  Hours         MWh  EUR/MWh          EUR
+    sell base 2028-04     4  -4.000    720  -2,880.000    67.50  -194,400.00
+    buy peak 2028-04      2   2.000    240     480.000    70.00    33,600.00
+    Total                                   -2,400.000           -160,800.00
+
+    Months, in MWh
+    Month     Forecast   Existing    Proposed  Shortage  Surplus    Cover   Limits  Flag
+    2028-04  4,800.000  7,200.000  -2,400.000     0.000    0.000  100.00%  90-110%
+    Total    4,800.000  7,200.000  -2,400.000     0.000    0.000
+
+    Mismatch: 2,400.000 MWh now, 0.000 MWh with these orders.
+    Not considered, since their delivery has begun: base 2028-03.
+    Not considered, since they deliver outside the forecast: base 2028, base 2028-Q1.
+
+    """
+  prices = """
+    base,2028,81,80.50
+    peak,2028-04,70,
+    base,2028-03,,82
+    base,2028-Q1,92,
+    base,2028-04,68,67.50
+    """
+  with_october(() => {
+    april = two_level_rows("2028-04", peak: 8, off_peak: 6)
+    write_file("in/forecast.csv", forecast_text("2028-03", "2028-03", "10") + april)
+    set_rows("clock-changes", "2028-03-26,02:00,03:00")
+    set_market(prices, purchases: "base,2028,10")
+    run = run_command("in --sell --from 2028-04")
+    expect run == CommandResult { stdout, stderr: on_stderr(footer(run)) }
+  })
+}
+
+test "--from may leave nothing to order for a month that's short" with scenarios {
+  stdout = """
+    Proposed orders
+    None.
+
+    Months, in MWh
+    Month     Forecast   Existing  Proposed   Shortage  Surplus   Cover   Limits  Flag
+    2028-12  5,952.000  3,720.000     0.000  2,232.000    0.000  62.50%  90-110%  UNDER
+    Total    5,952.000  3,720.000     0.000  2,232.000    0.000
+
+    Mismatch: 2,232.000 MWh now, 2,232.000 MWh with these orders.
+    Not considered, since their delivery has begun: base 2028-Q4.
+
+    """
+  with_october(() => {
+    set_months([("2028-10", "5"), ("2028-11", "5"), ("2028-12", "8")])
+    set_market("base,2028-Q4,91,", purchases: "base,2028-Q4,5\npeak,2028-10,0.5")
+    run = run_command("in --from 2028-12")
+    lines = footer(run) + ["2028-12 is under its coverage limits: 62.50%, against 90-110%"]
+    expect run == CommandResult { exit_code: 1, stdout, stderr: on_stderr(lines) }
+  })
+}
+
+test "--hourly begins with the month of --from" with scenarios {
+  with_october(() => {
+    set_months([("2028-09", "4"), ("2028-10", "6.25")])
+    set_market("base,2028-09,75,\nbase,2028-10,85,", purchases: "base,2028,4")
+    stdout = forecast_text("2028-10", "2028-10", "6.250,4.000,2.000,0.250")
+      .replace(",mw", ",forecast_mw,existing_mw,proposed_mw,remainder_mw")
+    stderr = on_stderr(["Not considered, since their delivery has begun: base 2028-09."])
+    expect run_command("in --from 2028-10 --hourly") == CommandResult { stdout, stderr }
+  })
+}
+
+test "--from works with --keep-limits and --min-gain" with scenarios {
+  stdout = """
+    Proposed orders
+    Buy           Lots     MW  Hours      MWh  EUR/MWh        EUR
+    base 2028-06     1  1.000    720  720.000    70.00  50,400.00
+    Total                             720.000           50,400.00
+
+    Months, in MWh
+    Month      Forecast    Existing  Proposed  Shortage  Surplus    Cover   Limits  Flag
+    2028-05   8,184.000   7,440.000     0.000   744.000    0.000   90.91%  90-110%
+    2028-06   7,920.000   7,200.000   720.000     0.000    0.000  100.00%  97-103%
+    Total    16,104.000  14,640.000   720.000   744.000    0.000
+
+    Mismatch: 1,464.000 MWh now, 744.000 MWh with these orders.
+    Not considered, since their delivery has begun: base 2028-Q2.
+
+    """
+  with_october(() => {
+    set_second_quarter("11", "11", "11")
+    set_market("base,2028-Q2,68,\nbase,2028-05,66,\nbase,2028-06,70,", purchases: "base,2028,10")
+    set_limits("2028,90,110\n2028-06,97,103")
+    run = run_command("in --keep-limits --min-gain 1000 --from 2028-05")
+    expect run == CommandResult { stdout, stderr: on_stderr(footer(run)) }
+  })
+}
+
+test "a month before --from has no row, but is still flagged" with scenarios {
+  (mw, warning) = each(
+    ("-1", "2028-01 is under its coverage limits: 80.00%, against 90-110%"),
+    ("3", "2028-01 is over its coverage limits: 120.00%, against 90-110%"),
+  )
+  with_october(() => {
+    set_first_quarter()
+    command = "in --from 2028-02 {each("", "--hourly", "--sell --keep-limits")}"
+    within = run_command(command)
+    set_rows("purchases", "base,2028-Q1,9\nbase,2028-01,{mw}")
+    stderr = "{within.stderr}powerplan: {warning}\n"
+    expect within.exit_code == 0
+    expect run_command(command) == CommandResult { exit_code: 1, stdout: within.stdout, stderr }
+  })
+}
+
+test "the months before --from are still part of the forecast" with scenarios {
+  with_october(() => {
+    forecast = forecast_text("2028-03", "2028-04", "6", changes: Map())
+    write_file("in/forecast.csv", forecast)
+    set_market("", purchases: "base,2028-03,6\nbase,2028-04,6")
+    set_limits("2028-03,90,110\n2028-04,90,110")
+    expect footer(run_command("in --from 2028-04")) == ["No clock change is listed for: 2028-03."]
+
+    write_file("in/forecast.csv", forecast.replace("2028-03-05,07:00,6\n", ""))
+    run = run_command("in --from 2028-04")
+    expect run.exit_code == 2 and run.stderr.contains("expected 2028-03-05 07:00")
+  })
+}
+
+test "every price that --from rules out is named on one line, in its file's order" with scenarios {
+  set_time_limit(120s)
+  var rng = random.new(each(0..30))
+  first = rng.below(6) - 4
+  last = first + rng.below(20)
+  start = first + rng.below(last - first + 1)
+  var prices = "", begun = List<Text>(), outside = List<Text>()
+  for (name, from, to) in rng.sample(periods_of_years(2027, 2029), 30) {
+    shape = ["base", "peak"][rng.below(2)]
+    prices.add("{shape},{name},{["80,", ",79", "80,79"][rng.below(3)]}\n")
+    if from < first or last < to {
+      outside.push("{shape} {name}")
+    } else if from < start {
+      begun.push("{shape} {name}")
+    }
+  }
+
+  lines = line_naming("Not considered, since their delivery has begun", begun)
+    + line_naming("Not considered, since they deliver outside the forecast", outside)
+  with_october(() => {
+    write_file("in/forecast.csv", forecast_text(month_name(first), month_name(last), "10"))
+    set_rows("clock-changes", "2028-03-26,02:00,03:00\n2028-10-29,03:00,02:00")
+    set_market(prices, purchases: "")
+    set_limits("2027,0,1000\n2028,0,1000\n2029,0,1000")
+    run = run_command("in --from {month_name(start)}")
+    expect footer(run).filter(line => line.starts_with("Not considered")) == lines
+    expect footer(run)[..lines.size] == lines
+    expect (run.stderr, run.exit_code) == (on_stderr(footer(run)), 0)
+  })
+}
+
+test "a huge load before --from isn't searched, or warned of" with scenarios {
+  with_october(() => {
+    set_second_quarter("1000000", "10", "10")
+    set_market("base,2028-Q2,68,\npeak,2028-04,70,\nbase,2028-05,66,", purchases: "")
+    set_limits("2028,0,110")
+    run = run_command("in --from 2028-05")
+    expect run.stdout.contains("base 2028-05    10  ")
+    expect (run.stderr, run.exit_code) == (on_stderr(footer(run)), 0)
   })
 }
