@@ -2,6 +2,7 @@
 import time { YearMonth }
 import ./balance { MonthBalance }
 import ./blocks { Shape }
+import ./omissions
 import ./orders { Order }
 import ./portfolio { Portfolio }
 import ./search { Goals }
@@ -94,6 +95,19 @@ pub proof fn keeping_limits_harms_no_month(portfolio: Portfolio, goals: Goals, f
         and (usual.months[m].is_outside_limits() or not month.is_outside_limits())
     }
   }
+}
+
+// Starting in the forecast's first month rules nothing out, and gives the same orders and balance.
+pub proof fn first_month_changes_nothing(portfolio: Portfolio, goals: Goals, first: YearMonth) {
+  require every given in portfolio.months { given.month >= first }
+
+  claim omissions.begun_products(portfolio, first).is_empty()
+  claim if Plan(portfolio, goals) returns usual and Plan(portfolio, goals, first) returns started {
+    started.orders == usual.orders and started.months == usual.months
+  }
+
+  prove identical(portfolio.starting(first), portfolio)
+  prove identical(portfolio.starting(none), portfolio)
 }
 
 pub fn Plan.flagged_months(self) -> List<MonthBalance> {

@@ -40,6 +40,12 @@ pub fn Portfolio.has_forecast_for(self, period: Period) -> Bool {
 
 // Cuts the earlier months out of the forecast, so that nothing that delivers in one is on offer.
 pub fn Portfolio.starting(self, from: YearMonth?) -> Portfolio {
+  claim identical(result, Portfolio { ..self, months: result.months })
+  claim result.months == match from {
+    some(first) => @months.filter(forecast => forecast.month >= first)
+    none => @months
+  }
+
   Portfolio { ..self, months: @months.filter(forecast => not is_past(forecast.month, from)) }
 }
 

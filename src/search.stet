@@ -496,6 +496,11 @@ pub fn best_orders(portfolio: Portfolio, goals: Goals, from: YearMonth? = none) 
     identical(result, usual_orders)
   }
 
+  // `from` only matters through the months that it cuts out.
+  claim if goals.keep_limits {
+    result == search(portfolio.starting(from), goals, balance.with_orders(portfolio, usual_orders))
+  }
+
   remaining = portfolio.starting(from)
   closest = closest_orders(remaining, goals)
   if not goals.keep_limits { return closest }
