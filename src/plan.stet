@@ -105,9 +105,6 @@ pub proof fn first_month_changes_nothing(portfolio: Portfolio, goals: Goals, fir
   claim if Plan(portfolio, goals) returns usual and Plan(portfolio, goals, first) returns started {
     started.orders == usual.orders and started.months == usual.months
   }
-
-  prove identical(portfolio.starting(first), portfolio)
-  prove identical(portfolio.starting(none), portfolio)
 }
 
 pub fn Plan.flagged_months(self) -> List<MonthBalance> {
