@@ -31,6 +31,12 @@ def periods_around(date):
     return [f"{date:%Y-%m}", f"{date.year}-Q{(date.month + 2) // 3}", f"{date.year}"]
 
 
+def limits_of(month):
+    limits = {period: (low, high) for period, low, high in read("limits")}
+    periods = periods_around(datetime.date.fromisoformat(f"{month}-01"))
+    return next(limits[period] for period in periods if period in limits)
+
+
 def products_by_hour():
     """Lists the products that deliver in each hour of the forecast."""
     [(days, hours)] = [(days, hours) for shape, days, hours, _ in read("blocks") if shape == "peak"]
@@ -81,11 +87,28 @@ def audit_holdings(orders, by_hour):
             assert before + delivered(orders, own) >= min(before, 0), own
 
 
-def audit_hours(hourly, orders, by_hour):
-    """Returns each month's hours, as forecast, existing, proposed, shortage and surplus."""
-    assert [row[:3] for row in hourly] == read("forecast")
+def earlier_breaches(start, orders, by_hour):
+    """Returns the months before `start` that are outside their limits."""
     purchases, months = read("purchases"), {}
-    for (day, hour, *amounts), products in zip(hourly, by_hour):
+    for (day, _, mw), products in zip(read("forecast"), by_hour):
+        if day < start:
+            assert not any((shape, period) in products for shape, period, _ in orders), day
+            months.setdefault(day[:7], []).append((number(mw), delivered(purchases, products)))
+
+    flagged = []
+    for month, hours in months.items():
+        forecast, existing = map(sum, zip(*hours))
+        low, high = map(number, limits_of(month))
+        if not low * forecast <= 100 * existing <= high * forecast:
+            flagged.append(month)
+    return flagged
+
+
+def audit_hours(hourly, start, orders, by_hour):
+    """Returns each month's hours, as forecast, existing, proposed, shortage and surplus."""
+    assert [row[:3] for row in hourly] == [row for row in read("forecast") if row[0] >= start]
+    purchases, months = read("purchases"), {}
+    for (day, hour, *amounts), products in zip(hourly, by_hour[-len(hourly) :]):
         forecast, existing, proposed, remainder = map(Decimal, amounts)
         assert existing == delivered(purchases, products), (day, hour)
         assert proposed == delivered(orders, products), (day, hour)
@@ -98,13 +121,11 @@ def audit_hours(hourly, orders, by_hour):
 def audit_months(rows, months):
     """Returns the months that are flagged."""
     assert [printed[0] for printed in rows] == list(months)
-    limits = {period: (low, high) for period, low, high in read("limits")}
     flagged = []
     for printed, (month, hours) in zip(rows, months.items()):
         totals = [sum(column) for column in zip(*hours)]
         assert [number(cell) for cell in printed[1:6]] == totals, printed
-        periods = periods_around(datetime.date.fromisoformat(f"{month}-01"))
-        low, high = next(limits[period] for period in periods if period in limits)
+        low, high = limits_of(month)
         cover = 100 * (totals[1] + totals[2]) / totals[0]
         flag, rounding = [], ROUND_HALF_UP
         if cover < number(low):
@@ -131,8 +152,9 @@ def audit(*options):
     orders = [(shape, period, mw) for _, shape, period, _, mw, *_ in rows]
     audit_holdings(orders, by_hour)
     hourly = list(csv.reader(run("--hourly", *options).stdout.splitlines()))[1:]
-    months = audit_hours(hourly, orders, by_hour)
-    flagged = audit_months(month_table[2:-1], months)
+    start = options[options.index("--from") + 1] if "--from" in options else ""
+    months = audit_hours(hourly, start, orders, by_hour)
+    flagged = earlier_breaches(start, orders, by_hour) + audit_months(month_table[2:-1], months)
 
     hours = [hour for month in months.values() for hour in month]
     totals = [sum(column) for column in zip(*hours)]
@@ -185,6 +207,7 @@ def use_fallen_demand():
 use_example("50")
 assert audit() == ["2028-01", "2028-04"]
 assert audit("--keep-limits") == []
+assert audit("--from", "2028-03", "--keep-limits") == ["2028-01", "2028-02"]
 use_example("2000")
 assert audit() == ["2028-01", "2028-04"]
 use_odd_market()
@@ -192,8 +215,10 @@ assert audit() == ["2028-01", "2028-02", "2028-03"]
 assert audit("--keep-limits") == []
 assert audit("--sell") == ["2028-01", "2028-02", "2028-03"]
 assert audit("--sell", "--keep-limits") == []
+assert audit("--from", "2028-01", "--keep-limits") == []
 use_fallen_demand()
 assert run().stdout.count("OVER") == 12
 audit("--sell")
+assert audit("--sell", "--keep-limits", "--from", "2028-02") == ["2028-01"]
 mismatch = run("--sell").stdout.splitlines()[-1].split()
 assert [round(number(mismatch[at])) for at in (1, 4)] == [82_352, 28_257], mismatch
