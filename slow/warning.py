@@ -16,6 +16,7 @@ YEAR = ["2028"]
 QUARTERS = [f"2028-Q{quarter}" for quarter in range(1, 5)]
 MONTHS = [f"2028-{month:02}" for month in range(1, 13)]
 ALL = YEAR + QUARTERS + MONTHS
+COARSE_STEP, FINE_STEP = 1.25, 1.04
 
 # The periods that have prices, the lot sizes of the shapes that do, a first load and any options.
 MARKETS = {
@@ -32,6 +33,9 @@ MARKETS = {
     "the months alone, selling": (MONTHS, {"base": 1, "peak": 1}, 2000, ["--sell"]),
     "no year, selling": (QUARTERS + MONTHS, {"base": 1, "peak": 1}, 1000, ["--sell"]),
     "base alone, selling": (ALL, {"base": 0.001}, 1000, ["--sell"]),
+    "from February": (ALL, {"base": 1, "peak": 1}, 2000, ["--from", "2028-02"]),
+    "from December": (ALL, {"base": 1, "peak": 1}, 8000, ["--from", "2028-12"]),
+    "from May, selling": (ALL, {"base": 1, "peak": 1}, 1000, ["--from", "2028-05", "--sell"]),
 }
 
 
@@ -67,14 +71,18 @@ def seconds_unwarned(folder, options):
 
 failed = []
 for name, (periods, lots, usual_mw, options) in MARKETS.items():
-    longest = 0
+    longest, step = 0, COARSE_STEP
     with tempfile.TemporaryDirectory() as folder:
         while longest <= 60:
             write_market(pathlib.Path(folder), periods, lots, usual_mw, "--sell" in options)
             seconds = seconds_unwarned(folder, options)
-            if seconds is None:
+            if seconds is not None:
+                longest, usual_mw = seconds, usual_mw * step
+            elif longest < 5 and step == COARSE_STEP:
+                # That step may have skipped loads that take half as long again, with no warning.
+                usual_mw, step = usual_mw / step * FINE_STEP, FINE_STEP
+            else:
                 break
-            longest, usual_mw = seconds, usual_mw * 1.25
 
     # A warning about a search of a few seconds would soon be ignored.
     print(f"{name}: up to {longest:.0f} s with no warning", flush=True)
