@@ -13,12 +13,14 @@ surplus). Ties go to the fewest orders, and then to the lowest net cost.
     python3 example/make_forecast.py > example/forecast.csv   # a made-up year
     tmp/main example
     tmp/main example --keep-limits --min-gain 500
+    tmp/main example --from 2028-04
     tmp/main example --hourly > tmp/hours.csv
 
+- `--from MONTH` names the first month that you can still trade. It must be a month of the forecast.
 - `--sell` lets the plan sell whole lots as well as buy them.
 - `--keep-limits` first has as few months outside their limits as it can, even at more mismatch. But it
-  leaves no month further outside than the plan without the option does, with the same `--min-gain`
-  and `--sell`. The distance is the exact energy below the lower limit or above the upper one.
+  leaves no month further outside than the plan without the option does, with the same `--min-gain`,
+  `--sell` and `--from`. The distance is the exact energy below the lower limit or above the upper.
 - `--min-gain MWH` only adds an order if it removes more than that much mismatch, or if
   `--keep-limits` needs it.
 - `--hourly` prints each hour's balance as CSV in place of the summary. A positive remainder is a
@@ -30,15 +32,30 @@ example), 2 for bad input and 3 if output was lost. Flags also go to standard er
 The summary ends by naming what was left out, since that may be a mistyped year. Each line is only
 there if it has something to name, and none changes the plan or the exit code.
 
+    Not considered, since their delivery has begun: base 2028, peak 2028-Q1.
     Not considered, since they deliver outside the forecast: base 2029.
     Purchases not counted, since they are outside the forecast: base 2082, peak 2027-Q4.
     Limits not used, since they are outside the forecast: 2082-Q1, 2027.
     No clock change is listed for: 2028-03, 2028-10.
 
-A price is named if any of its months has no forecast, and a purchase or a limit if none has one.
+A price is on the second line if any of its months has no forecast, or else on the first if `--from`
+rules it out. A purchase or a limit is named if none of its months has a forecast.
 A line has each name once, in its file's order. The last has each March and October of the forecast
 that has no clock change dated in it, in calendar order. These lines also go to standard error,
 before the flags, and with `--hourly` they go only there.
+
+## Planning again during the year
+Keep the whole year's files, and name the first month that you can still trade:
+
+    tmp/main example --from 2028-02
+
+A product that delivers in an earlier month is neither bought nor sold, so this rules out January,
+the first quarter and the year. Past trades count as usual, so `--sell` can still sell April out of
+a year that you hold. The month table, its total, the mismatch line and `--hourly` cover just the
+months from February on.
+
+The earlier months are still read and checked. One that's outside its limits has no row, but is
+still flagged on standard error and by exit code 1, as January is here.
 
 ## Selling
 If the example's load falls from 50 MW to 15, it holds too much base:
@@ -112,9 +129,12 @@ Proved, for every run that finishes:
   cancels a shortage.
 - **Flags.** A month's limits are its own in limits.csv, or else its quarter's, or else its year's.
   Its row is marked UNDER exactly when it's below them, and OVER exactly when it's above. Such a
-  month always gets a warning, and never exit code 0.
+  month always gets a warning, and never exit code 0, even if it's before `--from` and has no row.
 - **What was left out.** Each purchase and limit with no month in the forecast is named on standard
-  error, and so is each March and October of the forecast that has no clock change.
+  error, and so is each March and October of the forecast that has no clock change, and each priced
+  product within the forecast that `--from` rules out.
+- **`--from`.** A month that isn't in the forecast is refused. The forecast's first month rules
+  nothing out, and gives the same orders and hourly balance as leaving the option out.
 - **The search's reach.** A month's bound on lots of a shape that has a buying price is enough to
   cover most of the hours that the search has for it, and with `--keep-limits` to reach its lower
   limit, even after selling all that it can of the other shape. With `--sell`, its lower bound is all
@@ -127,6 +147,7 @@ Proved, for every run that finishes:
 - **The output.** Once the input is accepted, the plan for that folder and those options is printed
   in full, or else the exit code is 3. The summary's tables have a row for each order and each
   month, and a month's row has its name, shortage and surplus. `--hourly` has a line for each hour.
+  With `--from`, these are just the months and hours from that month on.
 
 Checked on every run: each order has its product's lot size and listed price (the bid, for a sale),
 delivers only in months that have a forecast, and has as many hours as its block delivers in. It's
@@ -134,8 +155,8 @@ proved to follow that an order's MWh are what it delivers hour by hour, and that
 up to the months' proposed energy. With `--keep-limits`, it's also checked that no month is further
 outside its limits than in the plan without the option.
 
-Every run also checks that nothing is sold without `--sell`, that no product is listed twice, and
-that no holding ends below zero and lower than it was.
+Every run also checks that nothing is sold without `--sell`, that no product is listed twice, that
+no holding ends below zero and lower than it was, and that no order delivers before `--from`.
 
 Only tested:
 - That the plan is the best one: that the scores are right, nothing beyond the bounds is better, and
@@ -150,10 +171,12 @@ Only tested:
   bids and past sales, 840 more cases try every list of up to four products, and 240 use the plain
   search, for up to 10 lots (4 with `--keep-limits`). test/best.py adds eight years of up to 40 lots
   (25 with `--keep-limits`). Known answers have over 16,000 lots in each order of one shape.
+- The same with `--from` in any month: 320 cases try every list, and 240 use the plain search, for up
+  to 4 lots. Also that the forecast's first month leaves the printed text just as it was.
 - What comes before the proofs: finding a file in the folder, splitting it into rows, and reading
   the dates, periods, numbers and names in its cells. So is that valid input is accepted.
 - What comes after them: the other cells of each row, the total rows, the mismatch line, the
   warnings' words, and how numbers and tables are written. test/audit.py works out the figures in
   the summary and in `--hourly` again, from the files and the lots that were ordered.
-- The rest about what was left out: the line on prices, that the summary has the lines too, and that
-  they have each name once, in order, and no others.
+- The rest about what was left out: the line on prices outside the forecast, that the summary has
+  the lines too, and that they have each name once, in order, and no others.
