@@ -115,6 +115,10 @@ most of the hours and the lots differ in size: 2,000 lots then took 240 MB.
 
 ## What's proved, and what's tested
 
+The proofs begin with the rows that were read from your files, and mostly end with the figures that
+are worked out from them. Reading those rows, writing those figures on the page, and that the plan
+is the best one are only tested.
+
 Proved, for every run that finishes:
 - **Hours.** A month has each of its hours once and in order, apart from one that clock-changes.csv
   skips (never) or repeats (twice). A block delivers in exactly the hours of its period, and a peak
@@ -130,17 +134,17 @@ Proved, for every run that finishes:
 - **Flags.** A month's limits are its own in limits.csv, or else its quarter's, or else its year's.
   Its row is marked UNDER exactly when it's below them, and OVER exactly when it's above. Such a
   month always gets a warning, and never exit code 0, even if it's before `--from` and has no row.
-- **What was left out.** Each purchase and limit with no month in the forecast is named on standard
-  error, and so is each March and October of the forecast that has no clock change, and each priced
-  product within the forecast that `--from` rules out.
+- **What was left out.** Standard error names each purchase and limit with no month in the forecast,
+  each March and October of the forecast with no clock change, and each priced product within the
+  forecast that `--from` rules out. That it gives the right reason is only tested.
 - **`--from`.** A month that isn't in the forecast is refused. The forecast's first month rules
   nothing out, and gives the same orders and hourly balance as leaving the option out.
-- **The search's reach.** A month's bound on lots of a shape that has a buying price is enough to
-  cover most of the hours that the search has for it, and with `--keep-limits` to reach its lower
-  limit, even after selling all that it can of the other shape. With `--sell`, its lower bound is all
-  the whole lots that it holds, if a bid covers it. A longer period's bounds include its parts'. In
-  choosing a period's lots, the search tries every amount of base and peak from what's held up to
-  the upper bound, however large, and keeps the best score of all that it tries.
+- **How far the search looks.** For a product that you can buy, it tries every number of lots up to
+  a bound, and keeps the one that it scores best. However large the load, that bound is enough to
+  cover more than half of the product's hours in each month, and with `--keep-limits` to reach each
+  month's lower limit. With `--sell`, the bound for base allows for selling peak, and the other way
+  round, and every whole lot that a month holds counts as sellable if a bid covers that month.
+  The search's own working of each hour's need, and its scores, are only tested.
 - **Orders.** An order's power is a whole number of lots, and negative for a sale. Its MWh are that
   power times its hours, and its cost is within half a cent of its price times its MWh. With
   `--sell`, its row begins with "sell" if its power is negative, and otherwise with "buy".
@@ -149,14 +153,14 @@ Proved, for every run that finishes:
   month, and a month's row has its name, shortage and surplus. `--hourly` has a line for each hour.
   With `--from`, these are just the months and hours from that month on.
 
-Checked on every run: each order has its product's lot size and listed price (the bid, for a sale),
-delivers only in months that have a forecast, and has as many hours as its block delivers in. It's
-proved to follow that an order's MWh are what it delivers hour by hour, and that the orders' MWh add
-up to the months' proposed energy. With `--keep-limits`, it's also checked that no month is further
-outside its limits than in the plan without the option.
-
-Every run also checks that nothing is sold without `--sell`, that no product is listed twice, that
-no holding ends below zero and lower than it was, and that no order delivers before `--from`.
+Checked on every run, which stops without a plan if a check fails:
+- Each order has its product's lot size, hours and listed price (the bid, for a sale). Given that,
+  it's proved that an order's MWh are what it delivers hour by hour, and that the orders' MWh add up
+  to the months' proposed energy.
+- No order delivers before `--from`, or in a month that has no forecast.
+- No product is listed twice, and nothing is sold without `--sell`.
+- No sale takes a holding below zero, or further below it.
+- With `--keep-limits`, no month is further outside its limits than in the plan without the option.
 
 Only tested:
 - That the plan is the best one: that the scores are right, nothing beyond the bounds is better, and
@@ -173,10 +177,11 @@ Only tested:
   (25 with `--keep-limits`). Known answers have over 16,000 lots in each order of one shape.
 - The same with `--from` in any month: 320 cases try every list, and 240 use the plain search, for up
   to 4 lots. Also that the forecast's first month leaves the printed text just as it was.
-- What comes before the proofs: finding a file in the folder, splitting it into rows, and reading
-  the dates, periods, numbers and names in its cells. So is that valid input is accepted.
-- What comes after them: the other cells of each row, the total rows, the mismatch line, the
-  warnings' words, and how numbers and tables are written. test/audit.py works out the figures in
-  the summary and in `--hourly` again, from the files and the lots that were ordered.
+- Reading the input: finding a file in the folder, splitting it into rows, and reading the dates,
+  periods, numbers and names in its cells. Also that valid input is accepted.
+- Writing the output: each order's printed product, lots, amounts and cost, the other cells of a
+  month's row, every cell of `--hourly`, the total rows, the mismatch line, the warnings' words, and
+  how numbers and tables look. test/audit.py works out the figures in the summary and in `--hourly`
+  again, from the files and the lots that were ordered.
 - The rest about what was left out: the line on prices outside the forecast, that the summary has
   the lines too, and that they have each name once, in order, and no others.
