@@ -732,3 +732,30 @@ test "a huge load before --from isn't searched, or warned of" with scenarios {
     expect (run.stderr, run.exit_code) == (on_stderr(footer(run)), 0)
   })
 }
+
+fn refused(message: Str) -> CommandResult {
+  CommandResult { exit_code: 2, stderr: "powerplan: {message}\n" }
+}
+
+test "ditto marks that would swallow a row are refused" with scenarios {
+  (name, line, text) = each(
+    (
+      "purchases.csv",
+      3,
+      "block,period,mw,note\nbase,2028-Q1,2,EEX\npeak,2028,2.5,\"\nbase,2028,15,\"\n",
+    ),
+    (
+      "limits.csv",
+      2,
+      "note;period;min_percent;max_percent\r\n\";2028-02;97;103\r\n\";2028;90;110\r\n",
+    ),
+  )
+  separators = if text.contains(";") { "semicolons" } else { "commas" }
+  with_october(() => {
+    write_file("in/{name}", text)
+    expect run_command("in {each("", "--hourly")}") == refused(
+      "{name}: line {line}: quotes join several lines here, and may hide a row. "
+        + "Remove any stray quote, or the note's line breaks or {separators}"
+    )
+  })
+}
