@@ -1,3 +1,4 @@
+import random
 import ../units { Power }
 
 data Row { mw: Power, note: Text }
@@ -79,4 +80,27 @@ test "a column that's used can't be there twice" {
 test "wrong headings are reported as such, in either dialect" {
   text = each("\"Last\";\"Notiz\"\n1,5;x", "Last;Notiz\n1,5;\"x\"", "\"Load\",\"Notes\"\n1.5,x")
   expect refusal(text) == "a.csv: the header has no column mw"
+}
+
+data MwRow { mw: Power }
+MwRow is csv.Csv
+
+// Each line is written as a whole row, and a quote that lands in a note isn't escaped.
+test "wherever stray quotes are, a file is refused or has every one of its rows read" {
+  var rng = random.new(each(0..20))
+  notes = ["x", "", "\"", "\"x", "x\"", "\"\"\""]
+  for _ in 0..1000 {
+    (width, row_count) = (2 + rng.below(3), 1 + rng.below(3))
+    (mw_at, separator) = (rng.below(width), [",", ";"][rng.below(2)])
+    var text = ""
+    for row in 0..=row_count {
+      var cells = List.filled_by(width, _ => "{notes[rng.below(1 + rng.below(notes.size))]}")
+      cells[mw_at] = if row == 0 { "mw" } else { "{row}" }
+      text.add(cells.join(separator) + ["\n", "\r\n", "\r"][rng.below(3)])
+    }
+
+    rows = Sheet { name: "a.csv", text }.rows<MwRow>() catch _ { continue }
+    expect (text, rows.map(((line, row)) => (line, row.mw.units)))
+      == (text, List.filled_by(row_count, at => (at + 2, 1000 * (at + 1))))
+  }
 }
