@@ -22,6 +22,7 @@
 10. I'm never told to sell more base or peak than I'd hold in any month, or anything that has no bid.
 11. I'm never told to buy or sell a product that delivers before the month of `--from`.
 12. `--from` with the forecast's first month gives the same answers as leaving the option out.
+13. A stray quote never hides a whole row of my files in silence.
 
 ## Other rules
 - Mismatch is each hour's shortage or surplus, added up in MWh. The two weigh the same, and don't
@@ -45,4 +46,6 @@
 - A second row for the same block definition, price, limit or clock change is refused.
 - A price row with neither price, or with a bid above its buying price, is refused on every run.
 - A header that has a needed column, or the bid column, twice is refused.
+- A header of several lines is refused if one of its later lines is a valid row below its first,
+  however few separators its cells hold. A lone CR between quotes counts as a line break.
 - An input file that's a link leading out of the folder is refused.

@@ -102,6 +102,10 @@ peak, nor peak one of base.
   three decimals. Prices are within ±100,000, and limits are 0 to 1,000%, both with up to two.
 - If semicolons separate a file's columns, its numbers have decimal commas. Other columns are
   ignored.
+- Two stray quotes, such as ditto marks, would hide the rows between them. So a row or header that
+  runs over several lines is refused if its cells hold enough of the file's separator for another
+  row: one fewer than the header's columns, or more. This can refuse a real note too. Then take out
+  its line breaks, or some of its commas or semicolons.
 
 Time grows with the square of the load in lots. With all 34 products on offer, a year at 1,000 lots
 takes about 1 s, at 5,000 about 20 s, and at 13,000 nearly three minutes and 30 MB. Fewer products

@@ -47,15 +47,72 @@ pub fn Sheet.rows<T: csv.Csv + Owned>(self, optional: [Str] = []) -> List<(Int, 
   columns = csv.column_names<T>()
   is_german = @header_fit(columns, ';') >= @header_fit(columns, ',')
   separator: csv.Separator = if is_german { ';' } else { ',' }
+  if @line_hiding_row<T>(optional, separator) is some(line) {
+    separators = if is_german { "semicolons" } else { "commas" }
+    advice = "Remove any stray quote, or the note's line breaks or {separators}"
+    fail @problem_at(line, "quotes join several lines here, and may hide a row. {advice}")
+  }
+
+  @decode<T>(optional, separator)
+}
+
+const line_breaks = ascii_set("\r\n")
+
+// Two stray quotes, such as ditto marks, make one cell of all that's between them. This returns
+// where the first row or header begins that may have swallowed a row in that way. It stops at any
+// text that isn't CSV, which `decode` refuses.
+fn Sheet.line_hiding_row<T: csv.Csv + Owned>(
+  self,
+  optional: [Str],
+  separator: csv.Separator,
+) -> Int? {
+  var reader = csv.reader(@text, separator)
+  _ = reader.next() catch _ { return none }
+  if has_row_in_header<T>(reader.row, optional, separator) { return reader.line }
+
+  column_count = reader.row.size
+  loop {
+    if reader.row.any(cell => cell.find_in(line_breaks) is not none)
+        and reader.row.sum(cell => cell.bytes.count(byte => byte == separator))
+          >= column_count - 1 {
+      return reader.line
+    }
+
+    has_more = reader.next() catch _ { return none }
+    if not has_more { return none }
+  }
+}
+
+// A quote from the header to an earlier column of a row makes the header wider, so counting
+// separators would miss it. Then one of the header's later lines reads as a row below its first.
+fn has_row_in_header<T: csv.Csv + Owned>(
+  header: [Text],
+  optional: [Str],
+  separator: csv.Separator,
+) -> Bool {
+  unquoted = header.join("{Char(separator)}").replace("\"", "")
+  lines = unquoted.split_in(line_breaks).list()
+  lines[1..].any(line => {
+    alone = Sheet { name: "", text: "{lines[0]}\n{line}" }
+    rows = alone.decode<T>(optional, separator) catch _ { return false }
+    not rows.is_empty()
+  })
+}
+
+fn Sheet.decode<T: csv.Csv + Owned>(
+  self,
+  optional: [Str],
+  separator: csv.Separator,
+) -> List<(Int, T)> {
   options = csv.RecordOptions {
     allow_missing: optional,
     trim_cells: true,
-    decimal_mark: if is_german { :comma } else { :point },
+    decimal_mark: if separator == ';' { :comma } else { :point },
   }
 
   var rows = List<(Int, T)>()
   {
-    text = @text_for(columns, optional, separator)
+    text = @text_for(csv.column_names<T>(), optional, separator)
     var reader = csv.named_reader(text, separator)
     reader.rename_columns(column_name)
     while reader.next() {

@@ -53,7 +53,7 @@ const odd_cells: List<Text> = [
 
 // It's only quoted if it has to be, as a spreadsheet does it.
 fn cell_text(cell: Str, separator: Str) -> Text {
-  is_plain = not [separator, "\"", "\n"].any(special => cell.contains(special))
+  is_plain = not [separator, "\"", "\n", "\r"].any(special => cell.contains(special))
   if is_plain { cell } else { "\"{cell.replace("\"", "\"\"")}\"" }
 }
 
@@ -103,4 +103,34 @@ test "wherever stray quotes are, a file is refused or has every one of its rows 
     expect (text, rows.map(((line, row)) => (line, row.mw.units)))
       == (text, List.filled_by(row_count, at => (at + 2, 1000 * (at + 1))))
   }
+}
+
+fn hidden_at(line: Int, separators: Str = "commas") -> Text {
+  "a.csv: line {line}: quotes join several lines here, and may hide a row. "
+    + "Remove any stray quote, or the note's line breaks or {separators}"
+}
+
+test "a row or header is refused just if it has several lines and the separators for another row" {
+  (separator, other, name) = each((",", ";", "commas"), (";", ",", "semicolons"))
+  (in_first, in_second, line_break) = (each(0..5), each(0..4), each("", "\n", "\r\n", "\r"))
+  first = cell_text("a{line_break}{separator.repeat(in_first)}{other.repeat(3)}", separator)
+  notes = first + separator + cell_text(separator.repeat(in_second), separator)
+  line = each(1, 3)
+  var text = ""
+  for at, start in ["mw,note,", "1,x,", "2,y,"] {
+    text.add(start.replace(",", separator))
+    text.add("{if at + 1 == line { notes[..] } else { separator }}\n")
+  }
+
+  is_refused = line_break != "" and in_first + in_second >= 3
+  expect refusal(text) == if is_refused { hidden_at(line, name) } else { "accepted" }
+}
+
+test "quotes in different columns are refused too, even if they only make the header wider" {
+  expect refusal("a,mw,note\n\n\",1,x\ny,2,\"") == hidden_at(3)
+  expect refusal("a,mw,note\n\nx,1,\"\n\",2,y")
+    == "a.csv: line 3: a row has a different number of cells than the header"
+  expect refusal("a,mw,note,\"\n\",1,x,y") == hidden_at(1)
+  expect refusal("\",mw,note\n\",1,x") == hidden_at(1)
+  expect refusal("a,mw,note,\"Deal\nNr\",b,c,d") == "accepted"
 }
