@@ -759,3 +759,43 @@ test "ditto marks that would swallow a row are refused" with scenarios {
     )
   })
 }
+
+test "a sale with a positive power is refused" with scenarios {
+  with_october(() => {
+    write_file("in/purchases.csv", "block,period,mw,side\nbase,2028,15,buy\nbase,2028,5,sell\n")
+    expect run_command("in {each("", "--sell")}") == refused(
+      "purchases.csv: line 3: side and mw disagree. Write a sale as negative, and a purchase as positive"
+    )
+  })
+}
+
+test "sides that agree, notes of several lines and prices of one cent are accepted" with scenarios {
+  purchases = """
+    block,period,mw,Side,note
+    base,2028,15,Buy,"EEX, by phone,
+    confirmed, signed; filed; paid"
+    base,2028,-5, SELL ,
+    base,2028-Q1,2,,"one, two, three, four, five"
+    base,2028-02,0,sell,
+    """
+  stdout = """
+    Proposed orders
+    Buy           Lots     MW  Hours        MWh  EUR/MWh    EUR
+    base 2028-02     8  8.000    696  5,568.000     0.01  55.68
+    Total                             5,568.000           55.68
+
+    Months, in MWh
+    Month      Forecast   Existing   Proposed  Shortage  Surplus    Cover   Limits  Flag
+    2028-02  13,920.000  8,352.000  5,568.000     0.000    0.000  100.00%  90-110%
+    Total    13,920.000  8,352.000  5,568.000     0.000    0.000
+
+    Mismatch: 5,568.000 MWh now, 0.000 MWh with these orders.
+
+    """
+  with_october(() => {
+    set_february(peak: 20, off_peak: 20)
+    set_market("base,2028-02,0.01,-0.01", purchases: "")
+    write_file("in/purchases.csv", purchases)
+    expect run_command("in") == CommandResult { stdout }
+  })
+}
