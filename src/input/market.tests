@@ -1,4 +1,5 @@
 import ../fixtures { asking, bidding, block, month_of, product, weekday_peak }
+import ../units { Mw }
 import ./sheet { BadInput }
 
 fn sheet_of(header: Str, rows: Str) -> Sheet { Sheet { name: "a.csv", text: "{header}\n{rows}" } }
@@ -118,4 +119,24 @@ test "the narrowest period's limits apply" {
   ) == [80, 95, 50, none]
   expect refusal(limits_of, "2028,101,100") == "line 2: min_percent is above max_percent"
   expect refusal(limits_of, "2028,1,2\n2028,1,2") == "line 3: 2028 is listed twice"
+}
+
+// Returns how much the row adds to the holding, or none if it's refused.
+fn counted(text: Str) -> TradedPower? {
+  trades = read_purchases(Sheet { name: "a.csv", text }) catch _ { return none }
+  trades[0].power
+}
+
+test "a trade never counts against its side, and one that agrees with it counts by its sign" {
+  kw = each(-1_000_000_000, -1, 0, 1, 5000)
+  (side, agrees) = each(
+    (each("", " "), true),
+    (each("buy", "BUY", " Buy\t"), kw >= 0),
+    (each("sell", "SELL", "\" sEll \""), kw <= 0),
+    (each("b", "s", "sold", "sells", "Verkauf", "-", "0", "buy sell"), false),
+  )
+  power: TradedPower = Mw.units(kw)
+  text = "{each("side", " Side ")},block,period,mw\n{side},base,2028,{power}"
+  expect counted(each(text, text.replace(",", ";").replace(".", ",")))
+    == if agrees { power } else { none }
 }
