@@ -45,7 +45,7 @@
   adds up the rounded costs. Lists are compared by their exact cost, before any rounding.
 - A second row for the same block definition, price, limit or clock change is refused.
 - A price row with neither price, or with a bid above its buying price, is refused on every run.
-- A header that has a needed column, or the bid column, twice is refused.
+- A header that has a needed column, the bid column or the purchases' `side` column twice is refused.
 - A header of several lines is refused if one of its later lines is a valid row below its first,
   however few separators its cells hold. A lone CR between quotes counts as a line break.
 - An input file that's a link leading out of the folder is refused.

@@ -100,8 +100,12 @@ peak, nor peak one of base.
   plus proposed energy as a share of the forecast, and include both ends.
 - Power is 0 to 1,000,000 MW, or down to -1,000,000 for a past sale in purchases.csv, with up to
   three decimals. Prices are within ±100,000, and limits are 0 to 1,000%, both with up to two.
-- If semicolons separate a file's columns, its numbers have decimal commas. Other columns are
-  ignored.
+- If semicolons separate a file's columns, its numbers have decimal commas.
+- The sign of `mw` decides whether a past trade is a sale. If purchases.csv has a `side` column, each
+  cell must be empty or agree: `buy` with zero or more, or `sell` with zero or less, whatever its
+  capitals and the spaces around it.
+- Other columns are ignored, and no other heading is checked. So `sell` under `direction` or `type`
+  doesn't stop a positive power from counting as a purchase.
 - Two stray quotes, such as ditto marks, would hide the rows between them. So a row or header that
   runs over several lines is refused if its cells hold enough of the file's separator for another
   row: one fewer than the header's columns, or more. This can refuse a real note too. Then take out

@@ -179,13 +179,30 @@ pub fn read_prices(sheet: Sheet, needs_bids: Bool = false) -> Map<Product, Price
   prices
 }
 
-data PurchaseRow { block: Shape, period: Period, mw: TradedPower }
+data PurchaseRow { block: Shape, period: Period, mw: TradedPower, side: Text = "" }
 PurchaseRow is csv.Csv
+
+fn purchase_rows(sheet: Sheet) -> List<(Int, PurchaseRow)> {
+  sheet.rows<PurchaseRow>(optional: ["side"])
+}
+
+// The power's sign decides whether a row is a sale, and its side may only confirm that.
+fn PurchaseRow.side_problem(self) -> Text? {
+  agrees = match @side.trim().lower_ascii() {
+    "" => true
+    "buy" => @mw >= 0
+    "sell" => @mw <= 0
+    else => return "side must be buy, sell or empty"
+  }
+
+  if agrees { return none }
+  "side and mw disagree. Write a sale as negative, and a purchase as positive"
+}
 
 pub fn read_purchases(sheet: Sheet) -> List<Block> {
   // Each row is one purchase, even if another row is just the same.
   claim if succeeds {
-    rows = sheet.rows<PurchaseRow>()
+    rows = purchase_rows(sheet)
     result.size == rows.size and every at, (_, row) in rows {
       result[at].product.shape == row.block
         and result[at].product.period == row.period
@@ -193,7 +210,12 @@ pub fn read_purchases(sheet: Sheet) -> List<Block> {
     }
   }
 
-  sheet.rows<PurchaseRow>().map(((_, row)) => {
+  trades = purchase_rows(sheet)
+  for (line, row) in trades {
+    if row.side_problem() is some(problem) { fail sheet.problem_at(line, problem) }
+  }
+
+  trades.map(((_, row)) => {
     Block { product: Product { shape: row.block, period: row.period }, power: row.mw }
   })
 }

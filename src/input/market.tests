@@ -140,3 +140,16 @@ test "a trade never counts against its side, and one that agrees with it counts 
   expect counted(each(text, text.replace(",", ";").replace(".", ",")))
     == if agrees { power } else { none }
 }
+
+test "an unknown side is refused, and so is a second side column, but no other heading is checked" {
+  unknown = each("block,period,mw,side\nbase,2082,-5,sold", "side;block;period;mw\nx;base;2082;5")
+  expect refusal(text => read_purchases(sheet_of(text, "")), unknown)
+    == "line 2: side must be buy, sell or empty"
+  expect refusal(
+    text => read_purchases(sheet_of(text, "")),
+    "\nblock,period,mw,\"a\nb\",side, Side",
+  ) == "line 2: two columns have the same name"
+  expect counted("block,period,mw,direction\nbase,2028,5,sell") == 5
+  expect read_prices(sheet_of("block,period,eur_per_mwh,side,side", "base,2028,80,sell,x")).size
+    == 1
+}
