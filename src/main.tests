@@ -799,3 +799,26 @@ test "sides that agree, notes of several lines and prices of one cent are accept
     expect run_command("in") == CommandResult { stdout }
   })
 }
+
+test "a bid of zero is refused" with scenarios {
+  with_october(() => {
+    set_first_quarter()
+    write_file("in/forecast.csv", forecast_text("2028-01", "2028-03", "5"))
+    prices = "base,2028-Q1,92.10,91.60\nbase,2028-01,98.50,0\n"
+      + "base,2028-02,96.25,95.75\nbase,2028-03,82.60,82.10"
+    set_market(prices, purchases: "base,2028-01,5")
+    expect run_command("in {each("--sell", "", "--from 2028-02")}") == refused(
+      "prices.csv: line 3: bid_eur_per_mwh is zero. Leave the cell empty if there's no price"
+    )
+  })
+}
+
+test "a price of zero is refused however it's written, even if it isn't considered" with scenarios {
+  zero = each("0,00", "0", "-0,0", " 000 ", "\"0\"")
+  with_october(() => {
+    set_rows("prices", "base;2028-10;90,00\npeak;2029;{zero}")
+    expect run_command("in") == refused(
+      "prices.csv: line 3: eur_per_mwh is zero. Leave the cell empty if there's no price"
+    )
+  })
+}
