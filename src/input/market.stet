@@ -161,6 +161,11 @@ pub fn read_prices(sheet: Sheet, needs_bids: Bool = false) -> Map<Product, Price
     }
   }
 
+  // No power is given away, or taken to be free.
+  claim if succeeds {
+    every _, listed in result { listed.ask != 0 and listed.bid != 0 }
+  }
+
   var prices = Map<Product, Prices>()
   for (line, row) in price_rows(sheet, needs_bids) {
     product = Product { shape: row.block, period: row.period }
