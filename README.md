@@ -94,7 +94,8 @@ peak, nor peak one of base.
 - blocks.csv has one row for `base` and one for `peak`. Peak may have several ranges, as in
   `Mon-Wed Fri` and `07:00-10:00 17:00-20:00`.
 - You pay `eur_per_mwh` to buy, and get `bid_eur_per_mwh` for selling. The bid column is optional.
-  Either price may be empty, but not both, and a bid can't be above its buying price.
+  Either price may be empty, but not both, and a bid can't be above its buying price. Either may be
+  negative, but zero is refused: leave the cell empty if there's no price.
 - A product can be traded one way if it has that price and the forecast covers all of its months.
 - Every month needs limits: its own, or else its quarter's, or else its year's. They bound existing
   plus proposed energy as a share of the forecast, and include both ends.
@@ -135,7 +136,7 @@ Proved, for every run that finishes:
   hours. Every row is used once, with its own hour and amount, and nothing is filled in.
 - **The other files.** The plan's past trades, prices, bids, lot sizes, peak days and hours, and
   clock changes are those in the rows of their files, with none lost or added. No accepted bid is
-  above its buying price.
+  above its buying price, and no accepted price or bid is zero.
 - **The balance.** In every hour, past trades plus the listed purchases, less the listed sales, plus
   the remainder equal the forecast. A month's totals are the sums of its hours, and a surplus never
   cancels a shortage.

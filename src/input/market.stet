@@ -174,6 +174,11 @@ pub fn read_prices(sheet: Sheet, needs_bids: Bool = false) -> Map<Product, Price
       fail sheet.problem_at(line, "eur_per_mwh is empty, and there's no bid_eur_per_mwh")
     }
 
+    if row.eur_per_mwh == 0 or row.bid_eur_per_mwh == 0 {
+      column = if row.eur_per_mwh == 0 { "eur_per_mwh" } else { "bid_eur_per_mwh" }
+      fail sheet.problem_at(line, "{column} is zero. Leave the cell empty if there's no price")
+    }
+
     if row.eur_per_mwh is some(ask) and row.bid_eur_per_mwh is some(bid) and bid > ask {
       fail sheet.problem_at(line, "bid_eur_per_mwh is above eur_per_mwh")
     }

@@ -77,8 +77,9 @@ fn with_bids(rows: Str) -> Map<Product, Prices> {
 }
 
 test "a product may have a buying price, a bid or both" {
-  expect with_bids("base,2028,80, \npeak,2028,,-3.55\nbase,2029,70,70\npeak,2029,0,-0.01").values()
-    == [asking(80), bidding(-3.55), Prices { ask: 70, bid: 70 }, Prices { ask: 0, bid: -0.01 }]
+  expect with_bids("base,2028,80, \npeak,2028,,-3.55\nbase,2029,70,70\npeak,2029,0.01,-0.01")
+      .values()
+    == [asking(80), bidding(-3.55), Prices { ask: 70, bid: 70 }, Prices { ask: 0.01, bid: -0.01 }]
 }
 
 test "a row with no price, or with a bid above its buying price, is refused" {
@@ -88,6 +89,14 @@ test "a row with no price, or with a bid above its buying price, is refused" {
   expect refusal(with_bids, "base,2028,1,1\nbase,2082,{each("90,90.01", "-2,-1")}")
     == "line 3: bid_eur_per_mwh is above eur_per_mwh"
   expect refusal(with_bids, "base,2028,80,\nbase,2028,,79") == "line 3: base 2028 is listed twice"
+}
+
+test "a zero is named as such, even if it puts the bid above the buying price" {
+  advice = "is zero. Leave the cell empty if there's no price"
+  expect refusal(with_bids, "base,2028,0,{each("", "-0.01", "0", "80")}")
+    == "line 2: eur_per_mwh {advice}"
+  expect refusal(with_bids, "base,2028,{each("", "-5", "80")},-0.00")
+    == "line 2: bid_eur_per_mwh {advice}"
 }
 
 test "both prices have the same range and form" {
