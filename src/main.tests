@@ -822,3 +822,28 @@ test "a price of zero is refused however it's written, even if it isn't consider
     )
   })
 }
+
+test "a price that isn't considered brings no warning of a long search" with scenarios {
+  stdout = """
+    Proposed orders
+    Buy              Lots       MW  Hours         MWh  EUR/MWh           EUR
+    base 2028-02  100,000  100.000    696  69,600.000    90.00  6,264,000.00
+    Total                                  69,600.000           6,264,000.00
+
+    Months, in MWh
+    Month      Forecast  Existing    Proposed  Shortage  Surplus    Cover   Limits  Flag
+    2028-02  69,600.000     0.000  69,600.000     0.000    0.000  100.00%  90-110%
+    Total    69,600.000     0.000  69,600.000     0.000    0.000
+
+    Mismatch: 69,600.000 MWh now, 0.000 MWh with these orders.
+    Not considered, since they deliver outside the forecast: peak 2029.
+
+    """
+  stderr = "powerplan: Not considered, since they deliver outside the forecast: peak 2029.\n"
+  with_october(() => {
+    set_february(peak: 100, off_peak: 100)
+    set_rows("blocks", "base,Mon-Sun,00:00-24:00,0.001\npeak,Mon-Fri,08:00-20:00,0.001")
+    set_market("base,2028-02,90,\npeak,2029,90.80,", purchases: "")
+    expect run_command("in") == CommandResult { stdout, stderr }
+  })
+}
