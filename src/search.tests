@@ -1,3 +1,4 @@
+import random
 import ./fixtures {
   asking, bidding, block, peak_between, period_of, portfolio_of, product, weekday_peak,
 }
@@ -308,4 +309,27 @@ test "an upper limit is reached by selling, even at more mismatch" {
   given.prices[product("base 2028-02")] = bidding(80)
   expect planned(given, selling).is_empty()
   expect planned(given, Goals { keep_limits: true, sell: true }) == ["-4 base 2028-02"]
+}
+
+// The forecast has December 2027 to April 2028, and trading may start in any of its months.
+test "no price or bid that isn't considered adds a step to the search" {
+  var rng = random.new(each(0..40))
+  goals = Goals { keep_limits: each(false, true), sell: each(false, true) }
+  var given = portfolio_of("2027-12", "2028-04", _ => 100)
+  given.existing = [block("base 2028", 20), block("peak 2028", 10)]
+  from = given.months[rng.below(5)].month
+  var with_more = given.starting(from), without = given.starting(from)
+  for period in ["2027-Q4", "2027-12", "2028", "2028-Q1", "2028-02", "2028-Q2", "2028-04", "2029"] {
+    for shape in Shape.all {
+      if rng.chance(0.7) { continue }
+      listed = product("{shape.name} {period}")
+      prices = [asking(80), bidding(79), Prices { ask: 80, bid: 79 }][rng.below(3)]
+      with_more.prices[listed] = prices
+      if listed.period.months().all(month => from <= month <= given.months[4].month) {
+        without.prices[listed] = prices
+      }
+    }
+  }
+
+  expect search_steps(with_more, goals) == search_steps(without, goals)
 }
