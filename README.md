@@ -30,7 +30,7 @@ It exits with 0 if every month is within its limits, 1 if one is flagged (as two
 example), 2 for bad input and 3 if output was lost. Flags also go to standard error.
 
 The summary ends by naming what was left out, since that may be a mistyped year. Each line is only
-there if it has something to name, and none changes the plan or the exit code.
+there if it has something to name, and none changes the plan, its speed or the exit code.
 
     Not considered, since their delivery has begun: base 2028, peak 2028-Q1.
     Not considered, since they deliver outside the forecast: base 2029.

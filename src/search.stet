@@ -143,8 +143,10 @@ fn Node.new(period: Period, portfolio: Portfolio, goals: Goals, usual: [MonthBal
       least = result.least_allowed
       period is :month(month)
         and least == least_lots(month, portfolio, goals)
-        and result.most_useful.base >= useful_lots(open, :base, -least.peak, portfolio, goals)
-        and result.most_useful.peak >= useful_lots(open, :peak, -least.base, portfolio, goals)
+        and result.most_useful.base
+          >= useful_lots(month, open, :base, -least.peak, portfolio, goals)
+        and result.most_useful.peak
+          >= useful_lots(month, open, :peak, -least.base, portfolio, goals)
     }
     :parts(inside) => every part in inside {
       result.most_useful.base >= part.most_useful.base
@@ -160,8 +162,8 @@ fn Node.new(period: Period, portfolio: Portfolio, goals: Goals, usual: [MonthBal
     position = OpenPosition(forecast, portfolio)
     least_allowed = least_lots(forecast.month, portfolio, goals)
     most_useful = Lots {
-      base: useful_lots(position, :base, -least_allowed.peak, portfolio, goals),
-      peak: useful_lots(position, :peak, -least_allowed.base, portfolio, goals),
+      base: useful_lots(forecast.month, position, :base, -least_allowed.peak, portfolio, goals),
+      peak: useful_lots(forecast.month, position, :peak, -least_allowed.base, portfolio, goals),
     }
 
     furthest = usual.first_where(balanced => balanced.month == forecast.month)?.distance()
@@ -207,25 +209,35 @@ fn least_lots(month: YearMonth, portfolio: Portfolio, goals: Goals) -> Lots {
 
 // One shape may have to make up for a sale of up to `other_sold` lots of the other.
 fn useful_lots(
+  month: YearMonth,
   position: OpenPosition,
   shape: Shape,
   other_sold: Int,
   portfolio: Portfolio,
   goals: Goals,
 ) -> Int {
-  spec is_priced = any product, prices in portfolio.prices {
-    product.shape == shape and prices.ask is not none
+  spec is_offered = any product, prices in portfolio.prices {
+    product.shape == shape
+      and product.period.has(month)
+      and prices.ask is not none
+      and portfolio.has_forecast_for(product.period)
   }
 
-  claim if is_priced {
+  claim if is_offered {
     kw = result * portfolio.definitions.lot(shape).units
     gap = portfolio.definitions.lot(shape.other()) * other_sold
     kw >= position.most_useful(shape, gap).units
       and (not goals.keep_limits or kw >= position.enough_for_limit(shape, gap).units)
+  } else {
+    result == 0
   }
 
-  can_buy =
-    portfolio.prices.any((product, prices) => { product.shape == shape and prices.ask is not none })
+  can_buy = portfolio.prices.any((product, prices) => {
+    product.shape == shape
+      and product.period.has(month)
+      and prices.ask is not none
+      and portfolio.has_forecast_for(product.period)
+  })
 
   if not can_buy { return 0 }
 
