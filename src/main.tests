@@ -847,3 +847,28 @@ test "a price that isn't considered brings no warning of a long search" with sce
     expect run_command("in") == CommandResult { stdout, stderr }
   })
 }
+
+test "--keep-limits gives a plan that's within them with no warning, however short the peak"
+    with scenarios {
+  set_time_limit(120s)
+  stdout = """
+    Proposed orders
+    Buy             Lots         MW  Hours          MWh  EUR/MWh            EUR
+    base 2028-02  12,000  1,200.000    696  835,200.000    90.00  75,168,000.00
+    Total                                   835,200.000           75,168,000.00
+
+    Months, in MWh
+    Month       Forecast  Existing     Proposed  Shortage  Surplus    Cover   Limits  Flag
+    2028-02  835,200.000     0.000  835,200.000     0.000    0.000  100.00%  90-110%
+    Total    835,200.000     0.000  835,200.000     0.000    0.000
+
+    Mismatch: 835,200.000 MWh now, 0.000 MWh with these orders.
+
+    """
+  with_october(() => {
+    set_february(peak: 1200, off_peak: 1200)
+    set_rows("blocks", "base,Mon-Sun,00:00-24:00,0.1\npeak,Mon-Fri,18:00-19:00,0.1")
+    set_market("base,2028-02,90,\npeak,2028-02,110,", purchases: "")
+    expect run_command("in --keep-limits") == CommandResult { stdout }
+  })
+}
