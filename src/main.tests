@@ -872,3 +872,24 @@ test "--keep-limits gives a plan that's within them with no warning, however sho
     expect run_command("in --keep-limits") == CommandResult { stdout }
   })
 }
+
+// April is far under its limits, but has no row. The lots of peak are so small that a second search
+// would be warned of.
+test "--keep-limits changes nothing, not even a warning, if no row of the table is flagged"
+    with scenarios {
+  set_time_limit(120s)
+  peak = each("Mon,18:00-19:00", "Sat-Sun,03:00-04:00")
+  command = "in --from 2028-05 {each("", "--sell", "--min-gain 500", "--hourly")}"
+  with_october(() => {
+    set_second_quarter("500", "100", "90")
+    set_rows("blocks", "base,Mon-Sun,00:00-24:00,2\npeak,{peak},0.001")
+    set_market(
+      "base,2028-05,66,65\npeak,2028-05,70,69\nbase,2028-06,66,65\npeak,2028-06,70,69",
+      purchases: "base,2028,2",
+    )
+    set_limits("2028,99,110")
+    usual = run_command(command)
+    expect usual.stderr.count("\n") == 1 and usual.stderr.contains("2028-04 is under")
+    expect run_command("{command} --keep-limits") == usual
+  })
+}
