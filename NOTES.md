@@ -36,6 +36,8 @@
   limits, a missing clock change in one is named, and a purchase or limit for one isn't "outside".
 - A public holiday is a peak day if it falls on a peak weekday.
 - The search is exact however large the load, and however long that takes.
+- A long search is warned of once. With `--keep-limits` both searches count, so the warning may only
+  come once the first has shown that a second is needed.
 - An existing purchase needn't be whole lots. It counts in the months that have a forecast.
 - Limits are compared with exact energy. A flagged month's percentage is rounded away from the limit
   that it breaks, and any other to the nearest.

@@ -21,6 +21,7 @@ surplus). Ties go to the fewest orders, and then to the lowest net cost.
 - `--keep-limits` first has as few months outside their limits as it can, even at more mismatch. But it
   leaves no month further outside than the plan without the option does, with the same `--min-gain`,
   `--sell` and `--from`. The distance is the exact energy below the lower limit or above the upper.
+  If the plan without the option flags no row of its table, you get that plan in about the same time.
 - `--min-gain MWH` only adds an order if it removes more than that much mismatch, or if
   `--keep-limits` needs it.
 - `--hourly` prints each hour's balance as CSV in place of the summary. A positive remainder is a
@@ -148,6 +149,7 @@ Proved, for every run that finishes:
   forecast that `--from` rules out. That it gives the right reason is only tested.
 - **`--from`.** A month that isn't in the forecast is refused. The forecast's first month rules
   nothing out, and gives the same orders and hourly balance as leaving the option out.
+- **`--keep-limits`.** If the plan without it flags no row of its table, the orders are the same.
 - **How far the search looks.** For a product that you can buy, it tries every number of lots up to
   a bound, and keeps the one that it scores best. However large the load, that bound is enough to
   cover more than half of the product's hours in each month, and with `--keep-limits` to reach each

@@ -4,8 +4,9 @@ import system
 import time { YearMonth }
 import ./input/folder
 import ./plan { Plan }
+import ./portfolio { Portfolio }
 import ./report
-import ./search { Gain, Goals }
+import ./search { Draft, Gain, Goals }
 
 const exit_flagged: u8 = 1
 const exit_bad_input: u8 = 2
@@ -73,6 +74,29 @@ fn print_and_flag(output: Str, plan: Plan, notices: [Text]) -> u8 {
   exit_code
 }
 
+fn warn_of_long_search() {
+  Log.line("powerplan: so many lots may take minutes or more. Is the forecast in MW, not kW?")
+}
+
+// Only the first search shows whether a second is needed, so the warning may come between them.
+fn plan_with_warning(
+  portfolio: Portfolio,
+  goals: Goals,
+  from: YearMonth?,
+  most_unwarned: i128,
+) -> Plan {
+  claim result == Plan(portfolio, goals, from)
+
+  remaining = portfolio.starting(from)
+  steps = search.steps_to_draft(remaining, goals)
+  if steps > most_unwarned { warn_of_long_search() }
+
+  draft = Draft(portfolio, remaining, goals)
+  if steps <= most_unwarned < steps + draft.steps_to_finish() { warn_of_long_search() }
+
+  Plan.of_orders(draft.finish(portfolio), portfolio, goals, from)
+}
+
 fn main() -> u8 {
   // What's printed is the plan for the folder and the options on the command line.
   claim before print_and_flag(output, plan, notices) {
@@ -127,11 +151,7 @@ fn main() -> u8 {
   }
 
   goals = Goals { keep_limits: options.keep_limits, min_gain: options.min_gain, sell: options.sell }
-  if search.may_take_minutes(portfolio.starting(options.from), goals) {
-    Log.line("powerplan: so many lots may take minutes or more. Is the forecast in MW, not kW?")
-  }
-
-  plan = Plan(portfolio, goals, options.from)
+  plan = plan_with_warning(portfolio, goals, options.from, search.steps_in_half_minute)
   output = if options.hourly {
     report.hourly_csv(plan)
   } else {

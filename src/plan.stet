@@ -12,8 +12,19 @@ import ./search { Goals }
 pub data Plan { orders: List<Order>, months: List<MonthBalance>, from: YearMonth? }
 
 pub fn Plan.new(portfolio: Portfolio, goals: Goals = Goals {}, from: YearMonth? = none) -> Plan {
-  claim result.from == from
   claim identical(result.orders, search.best_orders(portfolio, goals, from))
+
+  Plan.of_orders(search.best_orders(portfolio, goals, from), portfolio, goals, from)
+}
+
+pub fn Plan.of_orders(
+  take proposed: List<Order>,
+  portfolio: Portfolio,
+  goals: Goals,
+  from: YearMonth?,
+) -> Plan {
+  claim result.from == from
+  claim identical(result.orders, proposed)
   claim every order in result.orders { orders.is_on_offer(order.offer, portfolio) }
 
   // No order delivers before the first month that can be traded.
@@ -51,7 +62,6 @@ pub fn Plan.new(portfolio: Portfolio, goals: Goals = Goals {}, from: YearMonth? 
   claim result.orders.sum(order => order.kwh())
     == result.months.sum(month => month.hours.sum(hour => hour.proposed.units))
 
-  proposed = search.best_orders(portfolio, goals, from)
   if proposed.any(
     order => orders.offer_for(order.offer.product, order.offer.side, portfolio) != order.offer
   ) {

@@ -18,7 +18,7 @@ import ./blocks { Definitions, Product, Shape }
 import ./coverage { Distance }
 import ./open_position { OpenPosition, Run }
 import ./orders { LotCount, Offer, Order }
-import ./period { Period }
+import ./period { Period, is_past }
 import ./portfolio { Portfolio, Side }
 import ./units { Mw, Mwh }
 import ./valleys { Valleys }
@@ -485,15 +485,50 @@ fn years_of(portfolio: Portfolio, goals: Goals, usual: [MonthBalance]) -> List<N
   years.map(year => Node(:year(year), portfolio, goals, usual))
 }
 
-// To keep the limits, it needs the months as they'd be without that goal, in `usual`.
-fn search(portfolio: Portfolio, goals: Goals, usual: [MonthBalance]) -> List<Order> {
-  var list = List<Order>(), years = years_of(portfolio, goals, usual)
-  for edit year in years { year.add_orders(Lots {}, portfolio.definitions, edit list) }
+fn search(take years: List<Node>, definitions: Definitions) -> List<Order> {
+  var list = List<Order>()
+  for edit year in years { year.add_orders(Lots {}, definitions, edit list) }
   list
 }
 
+fn usual_years(portfolio: Portfolio, goals: Goals) -> List<Node> {
+  years_of(portfolio, Goals { ..goals, keep_limits: false }, usual: [])
+}
+
 fn closest_orders(portfolio: Portfolio, goals: Goals) -> List<Order> {
-  search(portfolio, Goals { ..goals, keep_limits: false }, usual: [])
+  search(usual_years(portfolio, goals), portfolio.definitions)
+}
+
+// A second search, to keep the limits. `usual` has the months as they'd be without that goal.
+type Mending { years: List<Node>, usual: List<MonthBalance> }
+
+// The list that follows the forecast most closely, and any search that still has to mend it.
+pub type Draft { closest: List<Order>, mending: Mending? = none }
+
+// `remaining` is the portfolio with just the months that can still be traded.
+pub fn Draft.new(portfolio: Portfolio, remaining: Portfolio, goals: Goals) -> Draft {
+  closest = closest_orders(remaining, goals)
+  if not goals.keep_limits { return Draft { closest } }
+
+  usual = balance.with_orders(portfolio, closest)
+  has_flagged_row = usual.any(
+    balanced => balanced.distance() > 0 and remaining.has_forecast_for(:month(balanced.month))
+  )
+
+  if not has_flagged_row { return Draft { closest } }
+  Draft { closest, mending: Mending { years: years_of(remaining, goals, usual), usual } }
+}
+
+pub fn Draft.finish(self, portfolio: Portfolio) -> List<Order> {
+  mending = @mending else return @closest
+  list = search(mending.years, portfolio.definitions)
+  for at, month in balance.with_orders(portfolio, list) {
+    if month.distance() > mending.usual[at].distance() {
+      panic("the closest list worsens no month, so the best one can't")
+    }
+  }
+
+  list
 }
 
 // Each period's orders come before those of its parts. None of them delivers before `from`.
@@ -508,31 +543,21 @@ pub fn best_orders(portfolio: Portfolio, goals: Goals, from: YearMonth? = none) 
     identical(result, usual_orders)
   }
 
-  // `from` only matters through the months that it cuts out.
-  claim if goals.keep_limits {
-    result == search(portfolio.starting(from), goals, balance.with_orders(portfolio, usual_orders))
+  // If no month from `from` on is flagged, keeping the limits changes no order.
+  spec has_flagged_row = any usual in balance.with_orders(portfolio, usual_orders) {
+    usual.is_outside_limits() and not is_past(usual.month, from)
   }
 
-  remaining = portfolio.starting(from)
-  closest = closest_orders(remaining, goals)
-  if not goals.keep_limits { return closest }
+  claim has_flagged_row or identical(result, usual_orders)
 
-  usual = balance.with_orders(portfolio, closest)
-  list = search(remaining, goals, usual)
-  for at, month in balance.with_orders(portfolio, list) {
-    if month.distance() > usual[at].distance() {
-      panic("the closest list worsens no month, so the best one can't")
-    }
-  }
-
-  list
+  Draft(portfolio, portfolio.starting(from), goals).finish(portfolio)
 }
 
 // The search's work is counted in steps, each of which scores one holding in one month. These
 // figures are rough, and slow/warning.py checks them against the clock.
 const steps_per_offer = 2
 const steps_to_begin_row = 25
-const steps_in_half_minute = 4_000_000_000
+pub const steps_in_half_minute = 4_000_000_000
 
 // A period only needs a table if a longer one has offers. Otherwise its sales and purchases share
 // one sweep. A survey is one more pass over all that's within the period.
@@ -549,15 +574,18 @@ fn Node.steps_per_row(self, row_size: Int, has_table: Bool = false, outer_passes
   inside + passes * steps_per_offer * offers * row_size
 }
 
-fn search_steps(portfolio: Portfolio, goals: Goals) -> i128 {
-  years_of(portfolio, goals, usual: []).sum(year => {
+fn search_steps(years: [Node]) -> i128 {
+  years.sum(year => {
     grid = year.grid(Lots {})
     i128(grid.row_count()) * year.steps_per_row(grid.row_size())
   })
 }
 
-pub fn may_take_minutes(portfolio: Portfolio, goals: Goals) -> Bool {
-  var steps = search_steps(portfolio, Goals { ..goals, keep_limits: false })
-  if goals.keep_limits { steps += search_steps(portfolio, goals) }
-  steps > steps_in_half_minute
+pub fn steps_to_draft(remaining: Portfolio, goals: Goals) -> i128 {
+  search_steps(usual_years(remaining, goals))
+}
+
+pub fn Draft.steps_to_finish(self) -> i128 {
+  mending = @mending else return 0
+  search_steps(mending.years)
 }

@@ -21,6 +21,10 @@ fn planned(given: Portfolio, goals: Goals = Goals {}) -> List<Text> {
   })
 }
 
+fn may_take_minutes(given: Portfolio, goals: Goals) -> Bool {
+  steps_to_draft(given, goals) > steps_in_half_minute
+}
+
 test "steady demand takes two yearly orders, even if the quarters are cheaper" {
   var given = with_all_prices(
     portfolio_of("2028-01", "2028-12", hour => if weekday_peak().has(hour) { 14 } else { 10 })
@@ -204,14 +208,6 @@ test "a long search is foreseen when all the products are on offer" {
   expect may_take_minutes(with_all_prices(given), Goals {})
 }
 
-// With no lower limit, the second search is just as long as the first.
-test "both searches of --keep-limits count towards a long one" {
-  var given = with_all_prices(portfolio_of("2028-02", "2028-02", _ => 25_000))
-  given.months[0].limits = coverage.Limits { min: 0, max: 110 }
-  expect not may_take_minutes(given, Goals {})
-  expect may_take_minutes(given, Goals { keep_limits: true })
-}
-
 const selling = Goals { sell: true }
 
 fn with_all_bids(take given: Portfolio) -> Portfolio {
@@ -331,5 +327,6 @@ test "no price or bid that isn't considered adds a step to the search" {
     }
   }
 
-  expect search_steps(with_more, goals) == search_steps(without, goals)
+  expect search_steps(years_of(with_more, goals, usual: []))
+    == search_steps(years_of(without, goals, usual: []))
 }
