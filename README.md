@@ -115,8 +115,18 @@ peak, nor peak one of base.
 
 Time grows with the square of the load in lots. With all 34 products on offer, a year at 1,000 lots
 takes about 1 s, at 5,000 about 20 s, and at 13,000 nearly three minutes and 30 MB. Fewer products
-are quicker, and `--keep-limits`, which searches twice, takes about four times as long. It warns
-before a search that may take minutes, which `slow/warning.py tmp/main` checks against the clock.
+are quicker. It warns before a search that may take minutes, which `slow/warning.py tmp/main` checks
+against the clock.
+
+If a row is flagged, `--keep-limits` searches again, and usually takes two to four times as long in
+all. It can take much longer if it has to try meeting a lower limit with peak alone: about 20 times
+with three peak hours a day, and more with fewer, or with a lower limit far above your usual load.
+That's still so when:
+- some month stays flagged because it shares its products with months that need other amounts,
+- the limits are so narrow, or so far from 100%, that they're hard to meet, or
+- much mismatch is left that monthly orders would remove, as with a large `--min-gain`.
+
+The warning then comes after the first search.
 
 `--sell` takes three to five times as long as planning your load or your holding from nothing,
 whichever is larger, or about seven if some months hold it all and others nothing. At 5,000 lots it
@@ -155,7 +165,8 @@ Proved, for every run that finishes:
   cover more than half of the product's hours in each month, and with `--keep-limits` to reach each
   month's lower limit. With `--sell`, the bound for base allows for selling peak, and the other way
   round, and every whole lot that a month holds counts as sellable if a bid covers that month.
-  The search's own working of each hour's need, and its scores, are only tested.
+  The search's own working of each hour's need, and its scores, are only tested. So is the step in
+  which `--keep-limits` then lowers the bound for peak, to leave out amounts that can't be best.
 - **Orders.** An order's power is a whole number of lots, and negative for a sale. Its MWh are that
   power times its hours, and its cost is within half a cent of its price times its MWh. With
   `--sell`, its row begins with "sell" if its power is negative, and otherwise with "buy".
@@ -188,8 +199,11 @@ Only tested:
   (25 with `--keep-limits`). Known answers have over 16,000 lots in each order of one shape.
 - The same with `--from` in any month: 320 cases try every list, and 240 use the plain search, for up
   to 4 lots. Also that the forecast's first month leaves the printed text just as it was.
+- That `--keep-limits` loses nothing by lowering its bound for peak, or by skipping its second search.
+  Besides the cases above, 800 compare its very orders with those of the whole search.
 - Reading the input: finding a file in the folder, splitting it into rows, and reading the dates,
-  periods, numbers and names in its cells. Also that valid input is accepted.
+  periods, numbers and names in its cells. Also that valid input is accepted, that a stray quote
+  hides no row (in 20,000 drawn files), and that a `side` has to agree with its power.
 - Writing the output: each order's printed product, lots, amounts and cost, the other cells of a
   month's row, every cell of `--hourly`, the total rows, the mismatch line, the warnings' words, and
   how numbers and tables look. test/audit.py works out the figures in the summary and in `--hourly`

@@ -1,7 +1,7 @@
 // What a month still needs after its past trades, arranged so that the search can work out
 // the mismatch of any amount of base and peak without visiting each hour.
 import ./blocks { Shape }
-import ./coverage { Distance, Limits }
+import ./coverage { Distance, Limits, Status }
 import ./portfolio { MonthForecast, Portfolio }
 import ./units { Mw, Mwh, for_one_hour }
 
@@ -93,6 +93,18 @@ pub fn OpenPosition.enough_for_limit(self, shape: Shape, other_sold: Mw) -> Mw {
   sold = for_one_hour(other_sold) * @hours_of(shape.other())
   missing = @limits.least_allowed(@forecast) - @existing + sold
   if hours == 0 or missing <= 0 { 0 } else { Mw.units(missing.units.ceil_div(hours)) }
+}
+
+// With this much peak, no amount of base in the range leaves less mismatch.
+pub fn OpenPosition.least_mismatch(self, peak: Mw, least_base: Mw, most_base: Mw) -> Mwh {
+  needs = (@peak.needs.map(need => need - peak) + @off_peak.needs).sorted()
+  base = needs[needs.size / 2].clamp(least_base, most_base)
+  for_one_hour(needs.sum(need => (need - base).abs()))
+}
+
+pub fn OpenPosition.status(self, base: Mw, peak: Mw) -> Status {
+  added = for_one_hour(base) * @hours_of(:base) + for_one_hour(peak) * @hours_of(:peak)
+  @limits.status(@existing + added, @forecast)
 }
 
 // How well some new trades suit a month. `bought` is net, and includes the existing ones.

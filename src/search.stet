@@ -12,15 +12,17 @@
 // No holding is tried beyond the bounds of the period's months. That loses nothing, even if a year
 // costs less than its quarters fetch: a holding that no month ends up with can be moved until one
 // of its orders vanishes, and fewer orders come before a lower cost.
+part narrowing
+
 import time { YearMonth }
 import ./balance { MonthBalance }
 import ./blocks { Definitions, Product, Shape }
-import ./coverage { Distance }
+import ./coverage { Distance, Status }
 import ./open_position { OpenPosition, Run }
 import ./orders { LotCount, Offer, Order }
 import ./period { Period, is_past }
 import ./portfolio { Portfolio, Side }
-import ./units { Mw, Mwh }
+import ./units { LotSize, Mw, Mwh }
 import ./valleys { Valleys }
 
 pub type Gain = Mwh where 0 <= it <= 1_000_000_000
@@ -419,13 +421,13 @@ spec fn was_row_no_better(base: Int, least_peak: Int, most_peak: Int, best: Scor
   }
 }
 
-// Returns the best amounts of this period's own products, if the longer periods hold `held`.
-fn Node.best_lots(edit self, held: Lots, definitions: Definitions) -> Lots {
+// Returns the best score if the longer periods hold `held`, and this period's own lots for it.
+fn Node.best_lots(edit self, held: Lots, definitions: Definitions) -> (Score, Lots) {
   // Every useful amount is tried, however large, and none scores better than the result.
   spec least = (old self).grid(held).least.min(held)
   spec most_peak = max(old @most_useful.peak, held.peak)
   claim any Node.best_in_row(_, _, _, _) returned some((chosen, own)) {
-    own == result and every total in least.base..=max(old @most_useful.base, held.base) {
+    (chosen, own) == result and every total in least.base..=max(old @most_useful.base, held.base) {
       was_row_no_better(total - held.base, least.peak - held.peak, most_peak - held.peak, chosen)
     }
   }
@@ -461,13 +463,12 @@ fn Node.best_lots(edit self, held: Lots, definitions: Definitions) -> Lots {
     best = found
   }
 
-  (_, lots) = best else panic("ordering nothing is always possible")
-  lots
+  best else panic("ordering nothing is always possible")
 }
 
 fn Node.add_orders(edit self, held: Lots, definitions: Definitions, edit list: List<Order>) {
   var own = Lots {}
-  if @offer_count() > 0 { own = @best_lots(held, definitions) }
+  if @offer_count() > 0 { own = @best_lots(held, definitions).1 }
   for (choices, lots) in [(@base, own.base), (@peak, own.peak)] {
     if lots == 0 { continue }
     choice = choices.for_lots(lots) else panic("only what's on offer is chosen")
@@ -480,9 +481,8 @@ fn Node.add_orders(edit self, held: Lots, definitions: Definitions, edit list: L
   }
 }
 
-fn years_of(portfolio: Portfolio, goals: Goals, usual: [MonthBalance]) -> List<Node> {
-  years = Set.of(portfolio.months.map(forecast => forecast.month.year))
-  years.map(year => Node(:year(year), portfolio, goals, usual))
+fn years_of(portfolio: Portfolio) -> List<Period> {
+  Set.of(portfolio.months.map(forecast => forecast.month.year)).map(year => Period.year(year))
 }
 
 fn search(take years: List<Node>, definitions: Definitions) -> List<Order> {
@@ -492,7 +492,8 @@ fn search(take years: List<Node>, definitions: Definitions) -> List<Order> {
 }
 
 fn usual_years(portfolio: Portfolio, goals: Goals) -> List<Node> {
-  years_of(portfolio, Goals { ..goals, keep_limits: false }, usual: [])
+  usual_goals = Goals { ..goals, keep_limits: false }
+  years_of(portfolio).map(year => Node(year, portfolio, usual_goals, usual: []))
 }
 
 fn closest_orders(portfolio: Portfolio, goals: Goals) -> List<Order> {
@@ -516,7 +517,8 @@ pub fn Draft.new(portfolio: Portfolio, remaining: Portfolio, goals: Goals) -> Dr
   )
 
   if not has_flagged_row { return Draft { closest } }
-  Draft { closest, mending: Mending { years: years_of(remaining, goals, usual), usual } }
+  years = years_of(remaining).map(year => narrowed_year(year, remaining, goals, usual))
+  Draft { closest, mending: Mending { years, usual } }
 }
 
 pub fn Draft.finish(self, portfolio: Portfolio) -> List<Order> {

@@ -307,6 +307,11 @@ test "an upper limit is reached by selling, even at more mismatch" {
   expect planned(given, Goals { keep_limits: true, sell: true }) == ["-4 base 2028-02"]
 }
 
+// The search as it is before any narrowing.
+fn whole_years(given: Portfolio, goals: Goals, usual: [MonthBalance]) -> List<Node> {
+  years_of(given).map(year => Node(year, given, goals, usual))
+}
+
 // The forecast has December 2027 to April 2028, and trading may start in any of its months.
 test "no price or bid that isn't considered adds a step to the search" {
   var rng = random.new(each(0..40))
@@ -327,6 +332,75 @@ test "no price or bid that isn't considered adds a step to the search" {
     }
   }
 
-  expect search_steps(years_of(with_more, goals, usual: []))
-    == search_steps(years_of(without, goals, usual: []))
+  expect search_steps(whole_years(with_more, goals, usual: []))
+    == search_steps(whole_years(without, goals, usual: []))
+}
+
+// A quarter with uneven load and a short peak, where lists often tie. One shape may have lots so
+// small that the quick search has to use larger ones.
+fn uneven_quarter(seed: Int) -> Portfolio {
+  var rng = random.new(seed)
+  levels = List.filled_by(12, _ => 2 + rng.below(1 + rng.below(12)))
+  var given = portfolio_of(
+    "2028-01",
+    "2028-03",
+    hour => Mw(levels[4 * (hour.date.month - 1) + hour.start / 6]),
+  )
+  lots: List<(LotSize, LotSize)> = [(1, 1), (3, 0.5), (1, 0.1), (0.02, 4)]
+  (base_lot, peak_lot) = lots[rng.below(4)]
+  peak_hours = peak_between([8, 17, 19][rng.below(3)], 20, last_weekday: 5)
+  given.definitions = Definitions { base_lot, peak_lot, peak_hours }
+  given.existing = [
+    block("base 2028", Mw(rng.below(3))),
+    block("base 2028-02", Mw([0, 0, -3, 9][rng.below(4)])),
+    block("peak 2028", Mw([0, 1, 12][rng.below(3)])),
+  ]
+
+  for period in ["2028-Q1", "2028-01", "2028-02", "2028-03"] {
+    for shape in Shape.all {
+      if rng.chance(0.3) { continue }
+      given.prices[product("{shape.name} {period}")] =
+        [asking(80), asking(80), bidding(80), Prices { ask: 80, bid: 80 }][rng.below(4)]
+    }
+  }
+
+  for edit month in given.months {
+    (min, max) = [(90, 110), (97, 103), (100, 101), (120, 150), (0, 80)][rng.below(5)]
+    month.limits = coverage.Limits { min: coverage.Percent(min), max: coverage.Percent(max) }
+  }
+
+  given
+}
+
+test "neither narrowing nor skipping the second search changes an order, even among ties" {
+  set_time_limit(120s)
+  goals = Goals { keep_limits: true, sell: each(false, true), min_gain: each(0, 100) }
+  var narrowed = 0
+  for seed in 0..200 {
+    given = uneven_quarter(seed)
+    draft = Draft(given, given, goals)
+    whole = whole_years(given, goals, balance.with_orders(given, draft.closest))
+    if 0 < draft.steps_to_finish() < search_steps(whole) { narrowed += 1 }
+    expect (seed, draft.finish(given)) == (seed, search(whole, given.definitions))
+  }
+
+  expect narrowed >= 50
+}
+
+// April has no product, and so is flagged whatever is ordered.
+test "a short peak doesn't lengthen the second search if base can mend the limits" {
+  var given = portfolio_of("2028-02", each("2028-03", "2028-04"), hour => if hour.start < 18 {
+    400
+  } else {
+    500
+  })
+
+  given.definitions.peak_hours = peak_between(each(17, 19), 20, last_weekday: 5)
+  for edit month in given.months { month.limits = coverage.Limits { min: 97, max: 103 } }
+  for name in ["base 2028-02", "peak 2028-02", "base 2028-03", "peak 2028-03"] {
+    given.prices[product(name)] = asking(80)
+  }
+
+  goals = Goals { keep_limits: true }
+  expect 0 < Draft(given, given, goals).steps_to_finish() < 2 * steps_to_draft(given, goals)
 }
