@@ -1,9 +1,7 @@
 # Notes
 
 ## Open questions for the owner
-- Should a month before `--from` still be flagged? You called those months done with, but SPEC.md
-  says that a month outside its limits is always flagged. So it has no row in the table, but it
-  still gets its warning on standard error and exit code 1, though no order can mend it.
+None.
 
 ## Rules that must always hold
 1. A block delivers in exactly its defined hours, including on days with 23 or 25 of them.

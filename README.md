@@ -119,19 +119,26 @@ are quicker. It warns before a search that may take minutes, which `slow/warning
 against the clock.
 
 If a row is flagged, `--keep-limits` searches again, and usually takes two to four times as long in
-all. It can take much longer if it has to try meeting a lower limit with peak alone: about 20 times
+all. It can take much longer if it has to try meeting a lower limit with peak alone: 20 to 30 times
 with three peak hours a day, and more with fewer, or with a lower limit far above your usual load.
-That's still so when:
+It may have to when:
 - some month stays flagged because it shares its products with months that need other amounts,
 - the limits are so narrow, or so far from 100%, that they're hard to meet, or
 - much mismatch is left that monthly orders would remove, as with a large `--min-gain`.
 
-The warning then comes after the first search.
+The warning may then only come after the first search.
 
 `--sell` takes three to five times as long as planning your load or your holding from nothing,
 whichever is larger, or about seven if some months hold it all and others nothing. At 5,000 lots it
 takes about a minute and 30 MB. Memory can grow with the square too if base only has bids, peak has
 most of the hours and the lots differ in size: 2,000 lots then took 240 MB.
+
+## Known limits
+- Doubled purchases, a file that's cut short, and a wrong clock-change date that the forecast shares
+  can pass unnoticed.
+- `--keep-limits` may meet a limit with surplus, such as more peak than you ever need.
+- Tens of thousands of past trades are slow, with no warning. Net them by product first.
+- Exit code 3 covers only standard output. Lines that are lost on standard error don't cause it.
 
 ## What's proved, and what's tested
 
