@@ -36,10 +36,12 @@ MARKETS = {
     "from February": (ALL, {"base": 1, "peak": 1}, 2000, ["--from", "2028-02"]),
     "from December": (ALL, {"base": 1, "peak": 1}, 8000, ["--from", "2028-12"]),
     "from May, selling": (ALL, {"base": 1, "peak": 1}, 1000, ["--from", "2028-05", "--sell"]),
+    "short peak, mended": (ALL, {"base": 1, "peak": 1}, 2000, ["--keep-limits"]),
+    "short peak, beyond mending": (YEAR, {"base": 1, "peak": 1}, 1500, ["--keep-limits"]),
 }
 
 
-def write_market(folder, periods, lots, usual_mw, is_overbought):
+def write_market(folder, periods, lots, usual_mw, peak_hours, is_overbought):
     shutil.copytree(EXAMPLE, folder, dirs_exist_ok=True)
     with open(folder / "forecast.csv", "w") as file:
         make = [sys.executable, EXAMPLE / "make_forecast.py", str(usual_mw)]
@@ -47,7 +49,7 @@ def write_market(folder, periods, lots, usual_mw, is_overbought):
     (folder / "blocks.csv").write_text(
         "block,days,hours,lot_mw\n"
         f"base,Mon-Sun,00:00-24:00,{lots['base']}\n"
-        f"peak,Mon-Fri,08:00-20:00,{lots.get('peak', 1)}\n"
+        f"peak,Mon-Fri,{peak_hours},{lots.get('peak', 1)}\n"
     )
     rng = random.Random(1)
     prices = {f"{shape},{period}": rng.randrange(60, 120) for shape in lots for period in periods}
@@ -72,9 +74,10 @@ def seconds_unwarned(folder, options):
 failed = []
 for name, (periods, lots, usual_mw, options) in MARKETS.items():
     longest, step = 0, COARSE_STEP
+    hours = "17:00-20:00" if name.startswith("short peak") else "08:00-20:00"
     with tempfile.TemporaryDirectory() as folder:
         while longest <= 60:
-            write_market(pathlib.Path(folder), periods, lots, usual_mw, "--sell" in options)
+            write_market(pathlib.Path(folder), periods, lots, usual_mw, hours, "--sell" in options)
             seconds = seconds_unwarned(folder, options)
             if seconds is not None:
                 longest, usual_mw = seconds, usual_mw * step
