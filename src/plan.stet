@@ -11,12 +11,15 @@ import ./search { Goals }
 // may have to be flagged.
 pub data Plan { orders: List<Order>, months: List<MonthBalance>, from: YearMonth? }
 
+// The command takes the same steps one by one, to warn between them, and is proved to get this
+// plan.
 pub fn Plan.new(portfolio: Portfolio, goals: Goals = Goals {}, from: YearMonth? = none) -> Plan {
   claim identical(result.orders, search.best_orders(portfolio, goals, from))
 
   Plan.of_orders(search.best_orders(portfolio, goals, from), portfolio, goals, from)
 }
 
+// Every plan is made here, so these claims hold of `Plan.new` too.
 pub fn Plan.of_orders(
   take proposed: List<Order>,
   portfolio: Portfolio,
