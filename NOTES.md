@@ -1,7 +1,10 @@
 # Notes
 
 ## Open questions for the owner
-None.
+- Should a note be refused if one of its later lines reads as a whole row, however few separators it
+  holds? Your count catches every stray quote in a file whose rows have all their cells. But under
+  `block,period,mw,note,ref`, the short row `peak,2028,2.5,"` still swallows `base,2028,15,",x`.
+  That's one note with three commas, which you asked to have accepted, so it's a gap in rule 13.
 
 ## Rules that must always hold
 1. A block delivers in exactly its defined hours, including on days with 23 or 25 of them.

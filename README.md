@@ -135,7 +135,7 @@ most of the hours and the lots differ in size: 2,000 lots then took 240 MB.
 
 ## Known limits
 - Doubled purchases, a file that's cut short, and a wrong clock-change date that the forecast shares
-  can pass unnoticed.
+  can pass unnoticed. So can stray quotes, if the rows that they join also lack a cell.
 - `--keep-limits` may meet a limit with surplus, such as more peak than you ever need.
 - Tens of thousands of past trades are slow, with no warning. Net them by product first.
 - Exit code 3 covers only standard output. Lines that are lost on standard error don't cause it.
@@ -210,7 +210,8 @@ Only tested:
   Besides the cases above, 800 compare its very orders with those of the whole search.
 - Reading the input: finding a file in the folder, splitting it into rows, and reading the dates,
   periods, numbers and names in its cells. Also that valid input is accepted, that a stray quote
-  hides no row (in 20,000 drawn files), and that a `side` has to agree with its power.
+  hides no row (in 20,000 drawn files whose rows have all their cells), and that a `side` has to
+  agree with its power.
 - Writing the output: each order's printed product, lots, amounts and cost, the other cells of a
   month's row, every cell of `--hourly`, the total rows, the mismatch line, the warnings' words, and
   how numbers and tables look. test/audit.py works out the figures in the summary and in `--hourly`
