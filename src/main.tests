@@ -1,32 +1,127 @@
-// These tests run the real main on a simulated machine.
+// These tests run the real main on a simulated machine, apart from the last, which calls a step of
+// it.
 import random
 import server/scenarios {
   CommandResult, read_file, read_file_bytes, run_command, start_command, write_file,
 }
 import time
-import ./calendar
+import ./calendar { ClockChanges, Hour }
 import ./coverage { Limits }
-import ./fixtures { asking, day, forecast_text, month_of, portfolio_of, product, weekday_peak }
+import ./fixtures {
+  asking, day, forecast_text, german_changes, month_of, portfolio_of, product, weekday_peak,
+}
+import ./units { Mw }
 
 const inputs: List<(Text, Text)> = [
-  ("in/clock-changes.csv", "date,from,to\n2028-10-29,03:00,02:00\n"),
+  ("in/clock-changes.csv", "date,from,to\n2028-03-26,02:00,03:00\n2028-10-29,03:00,02:00\n"),
   (
     "in/blocks.csv",
     "block,days,hours,lot_mw\nbase,Mon-Sun,00:00-24:00,1\npeak,Mon-Fri,08:00-20:00,1\n",
   ),
-  ("in/prices.csv", "block;period;eur_per_mwh\nbase;2028-10;80,50\npeak;2028-10;100\n"),
-  ("in/purchases.csv", "block,period,mw\nbase,2028,6\n"),
+  ("in/prices.csv", "block;period;eur_per_mwh\n"),
+  ("in/purchases.csv", "block,period,mw\n"),
   ("in/limits.csv", "period,min_percent,max_percent\n2028,90,110\n"),
-  ("in/forecast.csv", forecast_text("2028-10", "2028-10", "10.25")),
+  ("in/forecast.csv", "date,hour,mw\n"),
 ]
 
-fn with_october(scene: fn()) {
+// The folder "in" has no forecast, prices or purchases yet.
+fn with_folder(scene: fn()) {
   files = inputs.map(((path, text)) => (path[..], text.bytes))
   scenarios.run(main, autostart: false, files: files, scene)
 }
 
-fn set_limits(row: Str) {
-  write_file("in/limits.csv", "period,min_percent,max_percent\n{row}")
+// The folder is complete, and its plan is to buy 4 MW of base for October.
+fn with_october(scene: fn()) {
+  with_folder(() => {
+    set_forecast("2028-10", "2028-10", _ => 10.25)
+    set_rows("prices", "base;2028-10;80,50\npeak;2028-10;100\n")
+    set_rows("purchases", "base,2028,6\n")
+    scene()
+  })
+}
+
+// Replaces a file's rows, and keeps its header.
+fn set_rows(name: Str, rows: Str) {
+  text = read_file("in/{name}.csv") else panic("it's one of the inputs")
+  write_file("in/{name}.csv", "{text.lines()[0]}\n{rows}")
+}
+
+// This gives prices.csv commas and a bid column.
+fn set_market(prices: Str, purchases: Str) {
+  write_file("in/prices.csv", "block,period,eur_per_mwh,bid_eur_per_mwh\n{prices}")
+  set_rows("purchases", purchases)
+}
+
+fn set_forecast(
+  first: Str,
+  last: Str,
+  demand_in: fn(Hour) -> Mw,
+  changes: ClockChanges = german_changes(),
+) {
+  var rows = ""
+  for month in month_of(first).through(month_of(last)) {
+    for hour in calendar.hours_of_month(month, changes) {
+      mw = demand_in(hour).text().without_trailing_zeros()
+      rows.add("{hour.date},{hour.start.zero_pad(2)}:00,{mw}\n")
+    }
+  }
+
+  set_rows("forecast", rows)
+}
+
+fn two_levels(hour: Hour, peak: Mw, off_peak: Mw) -> Mw {
+  if weekday_peak().has(hour) { peak } else { off_peak }
+}
+
+// `levels` has one for each month of a quarter.
+fn by_month(hour: Hour, levels: [Mw; 3]) -> Mw { levels[(hour.date.month - 1) % 3] }
+
+// Returns the lines of a summary that come after the mismatch.
+fn footer(run: CommandResult) -> List<Text> {
+  (_, some(rest)) = run.stdout.cut_text(" with these orders.\n") else panic("there's no summary")
+  rest.lines().map(line => "{line}")
+}
+
+fn on_stderr(lines: [Text]) -> Text { lines.map(line => "powerplan: {line}\n").join("") }
+
+fn refused(message: Str) -> CommandResult {
+  CommandResult { exit_code: 2, stderr: "powerplan: {message}\n" }
+}
+
+// What --hourly prints for a month whose hours all have the same figures.
+fn hourly_text(month: Str, figures: Str) -> Text {
+  forecast_text(month, month, figures)
+    .replace(",mw", ",forecast_mw,existing_mw,proposed_mw,remainder_mw")
+}
+
+// Lists these years' periods, each with its first and last month, counted from 0 for January 2028.
+fn periods_of_years(first: Int, last: Int) -> List<(Text, Int, Int)> {
+  var periods = List<(Text, Int, Int)>()
+  for year in first..=last {
+    start = (year - 2028) * 12
+    periods.push(("{year}", start, start + 11))
+    for q in 0..4 {
+      periods.push(("{year}-Q{q + 1}", start + 3 * q, start + 3 * q + 2))
+    }
+
+    for month in start..start + 12 { periods.push((month_name(month), month, month)) }
+  }
+
+  periods
+}
+
+fn month_name(month: Int) -> Text {
+  "{2028 + month.floor_div(12)}-{(month.floor_mod(12) + 1).zero_pad(2)}"
+}
+
+fn line_naming(words: Str, names: [Text]) -> List<Text> {
+  if names.is_empty() { [] } else { ["{words}: {names.join(", ")}."] }
+}
+
+fn set_first_quarter() {
+  set_forecast("2028-01", "2028-03", _ => 10)
+  prices = "base,2028-Q1,90,\nbase,2028-01,98,\nbase,2028-02,96,\nbase,2028-03,82,"
+  set_market(prices, purchases: "base,2028-Q1,9")
 }
 
 const under_warning = "powerplan: 2028-10 is under its coverage limits: 97.56%, against 100-110%\n"
@@ -51,7 +146,7 @@ test "a plan within its limits is printed" with scenarios {
 
 test "a breach shows in the table, on standard error and in the exit code" with scenarios {
   with_october(() => {
-    set_limits("2028,100,110")
+    set_rows("limits", "2028,100,110")
     run = run_command("in")
     expect run.stdout.contains("97.56%  100-110%  UNDER\n")
     expect (run.exit_code, run.stderr) == (1, under_warning)
@@ -60,9 +155,8 @@ test "a breach shows in the table, on standard error and in the exit code" with 
 
 test "--hourly prints all 25 hours of the long day, and still flags the month" with scenarios {
   with_october(() => {
-    set_limits("2028,100,110")
-    stdout = forecast_text("2028-10", "2028-10", "10.250,6.000,4.000,0.250")
-      .replace(",mw", ",forecast_mw,existing_mw,proposed_mw,remainder_mw")
+    set_rows("limits", "2028,100,110")
+    stdout = hourly_text("2028-10", "10.250,6.000,4.000,0.250")
     expect stdout.count("2028-10-29") == 25
     expect run_command("in --hourly")
       == CommandResult { exit_code: 1, stdout, stderr: under_warning }
@@ -71,9 +165,9 @@ test "--hourly prints all 25 hours of the long day, and still flags the month" w
 
 test "--keep-limits mends a breach if whole lots can, and else still flags it" with scenarios {
   with_october(() => {
-    set_limits("2028,100,110")
+    set_rows("limits", "2028,100,110")
     expect run_command("in --keep-limits").exit_code == 0
-    set_limits("2028,100,100")
+    set_rows("limits", "2028,100,100")
     run = run_command("in --keep-limits")
     expect run.exit_code == 1 and run.stdout.contains("97.56%  100-100%  UNDER\n")
   })
@@ -89,16 +183,10 @@ test "--min-gain drops an order that gains no more than it asks" with scenarios 
 
 test "bad input gives no plan" with scenarios {
   with_october(() => {
-    expect run_command("x") == CommandResult {
-      exit_code: 2,
-      stderr: "powerplan: x/clock-changes.csv: no such file or folder\n",
-    }
+    expect run_command("x") == refused("x/clock-changes.csv: no such file or folder")
 
-    set_limits("2028-Q3,90,110")
-    expect run_command("in") == CommandResult {
-      exit_code: 2,
-      stderr: "powerplan: limits.csv: there are no limits for 2028-10\n",
-    }
+    set_rows("limits", "2028-Q3,90,110")
+    expect run_command("in") == refused("limits.csv: there are no limits for 2028-10")
   })
 }
 
@@ -153,24 +241,10 @@ test "damaged input gives a plan or a refusal" (file: u8, position: u16, new_byt
   })
 }
 
-// Replaces a file's rows, and keeps its header.
-fn set_rows(name: Str, rows: Str) {
-  text = read_file("in/{name}.csv") else panic("it's one of the inputs")
-  write_file("in/{name}.csv", "{text.lines()[0]}\n{rows}")
-}
-
-// Returns the lines of a summary that come after the mismatch.
-fn footer(run: CommandResult) -> List<Text> {
-  (_, some(rest)) = run.stdout.cut_text(" with these orders.\n") else panic("there's no summary")
-  rest.lines().map(line => "{line}")
-}
-
-fn on_stderr(lines: [Text]) -> Text { lines.map(line => "powerplan: {line}\n").join("") }
-
 test "a purchase with a mistyped year is named once, and with --hourly only on standard error"
     with scenarios {
-  with_october(() => {
-    write_file("in/forecast.csv", forecast_text("2028-02", "2028-02", "20"))
+  with_folder(() => {
+    set_forecast("2028-02", "2028-02", _ => 20)
     set_rows("prices", "base;2028-02;96,25")
     set_rows("purchases", "base,2082,15\nbase,2028-Q1,5\npeak,2028-01,1\nbase,2082,0.5")
     line = "Purchases not counted, since they are outside the forecast: base 2082, peak 2028-01."
@@ -178,46 +252,22 @@ test "a purchase with a mistyped year is named once, and with --hourly only on s
     expect run.stdout.contains("base 2028-02    15  ") and footer(run) == [line]
     expect (run.exit_code, run.stderr) == (0, on_stderr([line]))
 
-    stdout = forecast_text("2028-02", "2028-02", "20.000,5.000,15.000,0.000")
-      .replace(",mw", ",forecast_mw,existing_mw,proposed_mw,remainder_mw")
+    stdout = hourly_text("2028-02", "20.000,5.000,15.000,0.000")
     expect run_command("in --hourly") == CommandResult { stdout, stderr: run.stderr }
   })
 }
 
 test "a limit with a mistyped year is named, but not one that's overridden" with scenarios {
-  with_october(() => {
-    write_file("in/forecast.csv", forecast_text("2028-02", "2028-02", "10.4"))
+  with_folder(() => {
+    set_forecast("2028-02", "2028-02", _ => 10.4)
     set_rows("prices", "base;2028-02;96,25")
-    set_limits("2082-02,97,103\n2028,80,120\n2028-Q1,90,110\n2027,90,110")
+    set_rows("purchases", "base,2028,6")
+    set_rows("limits", "2082-02,97,103\n2028,80,120\n2028-Q1,90,110\n2027,90,110")
     line = "Limits not used, since they are outside the forecast: 2082-02, 2027."
     run = run_command("in")
     expect run.stdout.contains("96.15%  90-110%\n") and footer(run) == [line]
     expect (run.exit_code, run.stderr) == (0, on_stderr([line]))
   })
-}
-
-// Lists these years' periods, each with its first and last month, counted from 0 for January 2028.
-fn periods_of_years(first: Int, last: Int) -> List<(Text, Int, Int)> {
-  var periods = List<(Text, Int, Int)>()
-  for year in first..=last {
-    start = (year - 2028) * 12
-    periods.push(("{year}", start, start + 11))
-    for q in 0..4 {
-      periods.push(("{year}-Q{q + 1}", start + 3 * q, start + 3 * q + 2))
-    }
-
-    for month in start..start + 12 { periods.push((month_name(month), month, month)) }
-  }
-
-  periods
-}
-
-fn month_name(month: Int) -> Text {
-  "{2028 + month.floor_div(12)}-{(month.floor_mod(12) + 1).zero_pad(2)}"
-}
-
-fn line_naming(words: Str, names: [Text]) -> List<Text> {
-  if names.is_empty() { [] } else { ["{words}: {names.join(", ")}."] }
 }
 
 // The longest files have more names than fit in a line of a log.
@@ -257,27 +307,23 @@ test "every price, purchase and limit that's left out is named, in its file's or
   lines = line_naming("Not considered, since they deliver outside the forecast", unoffered)
     + line_naming("Purchases not counted, since they are outside the forecast", uncounted)
     + line_naming("Limits not used, since they are outside the forecast", unused)
-  with_october(() => {
-    write_file("in/forecast.csv", forecast_text(month_name(first), month_name(last), "10"))
-    set_rows("clock-changes", "2028-03-26,02:00,03:00\n2028-10-29,03:00,02:00")
+  with_folder(() => {
+    set_forecast(month_name(first), month_name(last), _ => 10)
     set_rows("prices", prices)
     set_rows("purchases", purchases)
-    set_limits(limits)
+    set_rows("limits", limits)
     run = run_command("in")
     expect (footer(run), run.stderr, run.exit_code) == (lines, on_stderr(lines), 0)
   })
 }
 
 test "a March with last year's clock changes is named last, and before the flags" with scenarios {
-  with_october(() => {
-    write_file(
-      "in/forecast.csv",
-      forecast_text("2028-01", "2028-01", "10.4").replace("2028-01", "2028-03"),
-    )
+  with_folder(() => {
+    set_forecast("2028-03", "2028-03", _ => 10.4, changes: Map())
     set_rows("clock-changes", "2027-03-28,02:00,03:00\n2027-10-31,03:00,02:00")
     set_rows("prices", "base;2028-03;82,60\nbase;2028;81,40")
     set_rows("purchases", "peak,2027,2.5")
-    set_limits("2028,97,103\n2028-Q2,90,110")
+    set_rows("limits", "2028,97,103\n2028-Q2,90,110")
     lines: List<Text> = [
       "Not considered, since they deliver outside the forecast: base 2028.",
       "Purchases not counted, since they are outside the forecast: peak 2027.",
@@ -299,7 +345,7 @@ test "every March and October with no clock change of its own is named, in calen
   var rng = random.new(each(0..30))
   first = rng.below(12)
   last = first + rng.below(15)
-  var changes: calendar.ClockChanges = Map(), rows = List<Text>(), missing = List<Text>()
+  var changes: ClockChanges = Map(), rows = List<Text>(), missing = List<Text>()
   for month in -12..36 {
     name = month_name(month)
     if rng.chance(0.5) {
@@ -315,41 +361,14 @@ test "every March and October with no clock change of its own is named, in calen
 
   rng.shuffle(edit rows)
   lines = line_naming("No clock change is listed for", missing)
-  with_october(() => {
-    write_file("in/forecast.csv", forecast_text(month_name(first), month_name(last), "6", changes))
+  with_folder(() => {
+    set_forecast(month_name(first), month_name(last), _ => 6, changes)
     set_rows("clock-changes", rows.join("\n"))
-    set_rows("prices", "")
-    set_limits(List.filled_by(last / 12 + 1, years => "{2028 + years},0,1000").join("\n"))
+    set_rows("purchases", "base,2028,6")
+    set_rows("limits", List.filled_by(last / 12 + 1, years => "{2028 + years},0,1000").join("\n"))
     run = run_command("in")
     expect (footer(run), run.stderr, run.exit_code) == (lines, on_stderr(lines), 0)
   })
-}
-
-fn set_market(prices: Str, purchases: Str) {
-  write_file("in/prices.csv", "block,period,eur_per_mwh,bid_eur_per_mwh\n{prices}")
-  set_rows("purchases", purchases)
-}
-
-fn two_level_rows(month: Str, peak: Int, off_peak: Int) -> Text {
-  rows = calendar.hours_of_month(month_of(month), Map()).map(hour => {
-    mw = if weekday_peak().has(hour) { peak } else { off_peak }
-    "{hour.date},{calendar.clock_text(hour.start)},{mw}"
-  })
-
-  rows.join("\n")
-}
-
-fn set_february(peak: Int, off_peak: Int) {
-  set_rows("forecast", two_level_rows("2028-02", peak, off_peak))
-}
-
-fn set_second_quarter(april: Str, may: Str, june: Str) {
-  set_months([("2028-04", april), ("2028-05", may), ("2028-06", june)])
-}
-
-fn set_months(months: [(Str, Str)]) {
-  texts = months.map(((month, mw)) => forecast_text(month, month, mw))
-  set_rows("forecast", texts.join("").replace("date,hour,mw\n", ""))
 }
 
 test "--sell names each order's side, and its totals are net" with scenarios {
@@ -368,8 +387,8 @@ test "--sell names each order's side, and its totals are net" with scenarios {
     Mismatch: 3,552.000 MWh now, 0.000 MWh with these orders.
 
     """
-  with_october(() => {
-    set_february(peak: 10, off_peak: 2)
+  with_folder(() => {
+    set_forecast("2028-02", "2028-02", hour => two_levels(hour, peak: 10, off_peak: 2))
     set_market("base,2028-02,90,89.50\npeak,2028-02,110,110", purchases: "base,2028,10")
     expect run_command("in --sell") == CommandResult { stdout }
   })
@@ -392,8 +411,8 @@ test "a sale at a negative bid costs money, and a bid outside the forecast is na
     Not considered, since they deliver outside the forecast: base 2028.
 
     """
-  with_october(() => {
-    set_february(peak: 4, off_peak: 10)
+  with_folder(() => {
+    set_forecast("2028-02", "2028-02", hour => two_levels(hour, peak: 4, off_peak: 10))
     set_rows("purchases", "base,2028,10\npeak,2028-Q1,2.5")
     header = "block;period;eur_per_mwh;bid_eur_per_mwh"
     write_file("in/prices.csv", "{header}\npeak;2028-02;;-3,55\nbase;2028;;80,00")
@@ -420,8 +439,8 @@ test "a sale out of a quarter that's bought has to gain the minimum too" with sc
     Mismatch: 16,776.000 MWh now, 720.000 MWh with these orders.
 
     """
-  with_october(() => {
-    set_second_quarter("10", "9", "4")
+  with_folder(() => {
+    set_forecast("2028-04", "2028-06", hour => by_month(hour, [10, 9, 4]))
     set_market("base,2028-Q2,70,\nbase,2028-05,68,67.50\nbase,2028-06,72,71.25", purchases: "")
     expect run_command("in --sell --min-gain 1000") == CommandResult { stdout }
   })
@@ -444,8 +463,8 @@ test "a month that's oversold already stops its quarter from being sold" with sc
     Mismatch: 13,128.000 MWh now, 8,088.000 MWh with these orders.
 
     """
-  with_october(() => {
-    set_second_quarter("3", "3", "3")
+  with_folder(() => {
+    set_forecast("2028-04", "2028-06", hour => by_month(hour, [3, 3, 3]))
     set_market("base,2028-Q2,,69\nbase,2028-04,71,70", "base,2028-Q2,10\nbase,2028-06,-11")
     run = run_command("in --sell")
     expect (run.exit_code, run.stdout) == (1, stdout) and run.stderr.contains("-33.34%")
@@ -470,8 +489,8 @@ test "without --sell, past sales count and nothing is sold" with scenarios {
     Purchases not counted, since they are outside the forecast: peak 2082.
 
     """
-  with_october(() => {
-    set_second_quarter("8", "8", "0")
+  with_folder(() => {
+    set_forecast("2028-04", "2028-06", hour => by_month(hour, [8, 8, 0]))
     purchases = "base,2028-Q2,10\nbase,2028-04,-4\nbase,2028-06,-10.5\npeak,2082,-1"
     set_market("base,2028-04,71,70\nbase,2028-05,68,67.50", purchases)
     run = run_command("in")
@@ -480,11 +499,10 @@ test "without --sell, past sales count and nothing is sold" with scenarios {
 }
 
 test "--hourly has net amounts" with scenarios {
-  with_october(() => {
-    write_file("in/forecast.csv", forecast_text("2028-10", "2028-10", "7.9"))
+  with_folder(() => {
+    set_forecast("2028-10", "2028-10", _ => 7.9)
     set_market("base,2028-10,90,89", purchases: "base,2028,12\nbase,2028-Q4,-2")
-    stdout = forecast_text("2028-10", "2028-10", "7.900,10.000,-2.000,-0.100")
-      .replace(",mw", ",forecast_mw,existing_mw,proposed_mw,remainder_mw")
+    stdout = hourly_text("2028-10", "7.900,10.000,-2.000,-0.100")
     expect run_command("in --sell --hourly") == CommandResult { stdout }
   })
 }
@@ -507,10 +525,10 @@ test "--keep-limits measures against the plan with --sell" with scenarios {
     Mismatch: 13,908.000 MWh now, 7,212.000 MWh with these orders.
 
     """
-  with_october(() => {
-    set_second_quarter("20", "10.5", "10.5")
+  with_folder(() => {
+    set_forecast("2028-04", "2028-06", hour => by_month(hour, [20, 10.5, 10.5]))
     set_market("base,2028-Q2,70,69", purchases: "base,2028,20")
-    set_limits("2028,97,103")
+    set_rows("limits", "2028,97,103")
     run = run_command("in --sell --keep-limits")
     expect (run.exit_code, run.stdout) == (1, stdout)
   })
@@ -519,31 +537,24 @@ test "--keep-limits measures against the plan with --sell" with scenarios {
 test "a bid above its buying price is refused on every run" with scenarios {
   with_october(() => {
     set_market("base,2028-02,90,90.01", purchases: "")
-    stderr = "powerplan: prices.csv: line 2: bid_eur_per_mwh is above eur_per_mwh\n"
-    expect run_command(each("in", "in --sell")) == CommandResult { exit_code: 2, stderr }
+    expect run_command(each("in", "in --sell"))
+      == refused("prices.csv: line 2: bid_eur_per_mwh is above eur_per_mwh")
   })
 }
 
 test "--sell needs the bid column, though it may be empty" with scenarios {
   with_october(() => {
     if each(false, true) { set_rows("prices", "") }
-    stderr = "powerplan: prices.csv: the header has no column bid_eur_per_mwh\n"
-    expect run_command("in --sell") == CommandResult { exit_code: 2, stderr }
+    expect run_command("in --sell")
+      == refused("prices.csv: the header has no column bid_eur_per_mwh")
     set_market("base,2028-10,90,", purchases: "base,2028,11")
     run = run_command("in --sell")
     expect run.exit_code == 0 and run.stdout.starts_with("Proposed orders\nNone.\n")
   })
 }
 
-fn set_first_quarter() {
-  write_file("in/forecast.csv", forecast_text("2028-01", "2028-03", "10"))
-  set_rows("clock-changes", "2028-03-26,02:00,03:00")
-  prices = "base,2028-Q1,90,\nbase,2028-01,98,\nbase,2028-02,96,\nbase,2028-03,82,"
-  set_market(prices, purchases: "base,2028-Q1,9")
-}
-
 test "--from with the forecast's first month changes nothing" with scenarios {
-  with_october(() => {
+  with_folder(() => {
     set_first_quarter()
     expect run_command("in --from 2028-01").stdout.contains("base 2028-Q1     1  1.000  2,183")
     command = "in {each("", "--hourly", "--sell --keep-limits --min-gain 1000")}"
@@ -552,11 +563,11 @@ test "--from with the forecast's first month changes nothing" with scenarios {
 }
 
 test "--from has to be a month of the forecast" with scenarios {
-  with_october(() => {
+  with_folder(() => {
     set_first_quarter()
     for month in ["2027-12", "2028-04", "2029-02"] {
-      stderr = "powerplan: --from {month} isn't a month of the forecast\n"
-      expect run_command("in --from {month}") == CommandResult { exit_code: 2, stderr }
+      expect run_command("in --from {month}")
+        == refused("--from {month} isn't a month of the forecast")
     }
 
     for text in ["2028-Q1", "2028", "2028-2", "2028-13", "2028-02-01", "28-02", "2028-+2", ""] {
@@ -592,10 +603,11 @@ test "--from still sells April out of a year that's held, and names a bid that h
     base,2028-Q1,92,
     base,2028-04,68,67.50
     """
-  with_october(() => {
-    april = two_level_rows("2028-04", peak: 8, off_peak: 6)
-    write_file("in/forecast.csv", forecast_text("2028-03", "2028-03", "10") + april)
-    set_rows("clock-changes", "2028-03-26,02:00,03:00")
+  with_folder(() => {
+    set_forecast("2028-03", "2028-04", hour => {
+      if hour.date.month == 3 { 10 } else { two_levels(hour, peak: 8, off_peak: 6) }
+    })
+
     set_market(prices, purchases: "base,2028,10")
     run = run_command("in --sell --from 2028-04")
     expect run == CommandResult { stdout, stderr: on_stderr(footer(run)) }
@@ -616,8 +628,8 @@ test "--from may leave nothing to order for a month that's short" with scenarios
     Not considered, since their delivery has begun: base 2028-Q4.
 
     """
-  with_october(() => {
-    set_months([("2028-10", "5"), ("2028-11", "5"), ("2028-12", "8")])
+  with_folder(() => {
+    set_forecast("2028-10", "2028-12", hour => by_month(hour, [5, 5, 8]))
     set_market("base,2028-Q4,91,", purchases: "base,2028-Q4,5\npeak,2028-10,0.5")
     run = run_command("in --from 2028-12")
     lines = footer(run) + ["2028-12 is under its coverage limits: 62.50%, against 90-110%"]
@@ -626,11 +638,10 @@ test "--from may leave nothing to order for a month that's short" with scenarios
 }
 
 test "--hourly begins with the month of --from" with scenarios {
-  with_october(() => {
-    set_months([("2028-09", "4"), ("2028-10", "6.25")])
+  with_folder(() => {
+    set_forecast("2028-09", "2028-10", hour => if hour.date.month == 9 { 4 } else { 6.25 })
     set_market("base,2028-09,75,\nbase,2028-10,85,", purchases: "base,2028,4")
-    stdout = forecast_text("2028-10", "2028-10", "6.250,4.000,2.000,0.250")
-      .replace(",mw", ",forecast_mw,existing_mw,proposed_mw,remainder_mw")
+    stdout = hourly_text("2028-10", "6.250,4.000,2.000,0.250")
     stderr = on_stderr(["Not considered, since their delivery has begun: base 2028-09."])
     expect run_command("in --from 2028-10 --hourly") == CommandResult { stdout, stderr }
   })
@@ -653,10 +664,10 @@ test "--from works with --keep-limits and --min-gain" with scenarios {
     Not considered, since their delivery has begun: base 2028-Q2.
 
     """
-  with_october(() => {
-    set_second_quarter("11", "11", "11")
+  with_folder(() => {
+    set_forecast("2028-04", "2028-06", hour => by_month(hour, [11, 11, 11]))
     set_market("base,2028-Q2,68,\nbase,2028-05,66,\nbase,2028-06,70,", purchases: "base,2028,10")
-    set_limits("2028,90,110\n2028-06,97,103")
+    set_rows("limits", "2028,90,110\n2028-06,97,103")
     run = run_command("in --keep-limits --min-gain 1000 --from 2028-05")
     expect run == CommandResult { stdout, stderr: on_stderr(footer(run)) }
   })
@@ -667,7 +678,7 @@ test "a month before --from has no row, but is still flagged" with scenarios {
     ("-1", "2028-01 is under its coverage limits: 80.00%, against 90-110%"),
     ("3", "2028-01 is over its coverage limits: 120.00%, against 90-110%"),
   )
-  with_october(() => {
+  with_folder(() => {
     set_first_quarter()
     command = "in --from 2028-02 {each("", "--hourly", "--sell --keep-limits")}"
     within = run_command(command)
@@ -679,11 +690,12 @@ test "a month before --from has no row, but is still flagged" with scenarios {
 }
 
 test "the months before --from are still part of the forecast" with scenarios {
-  with_october(() => {
+  with_folder(() => {
     forecast = forecast_text("2028-03", "2028-04", "6", changes: Map())
     write_file("in/forecast.csv", forecast)
+    set_rows("clock-changes", "2028-10-29,03:00,02:00")
     set_market("", purchases: "base,2028-03,6\nbase,2028-04,6")
-    set_limits("2028-03,90,110\n2028-04,90,110")
+    set_rows("limits", "2028-03,90,110\n2028-04,90,110")
     expect footer(run_command("in --from 2028-04")) == ["No clock change is listed for: 2028-03."]
 
     write_file("in/forecast.csv", forecast.replace("2028-03-05,07:00,6\n", ""))
@@ -711,11 +723,10 @@ test "every price that --from rules out is named on one line, in its file's orde
 
   lines = line_naming("Not considered, since their delivery has begun", begun)
     + line_naming("Not considered, since they deliver outside the forecast", outside)
-  with_october(() => {
-    write_file("in/forecast.csv", forecast_text(month_name(first), month_name(last), "10"))
-    set_rows("clock-changes", "2028-03-26,02:00,03:00\n2028-10-29,03:00,02:00")
+  with_folder(() => {
+    set_forecast(month_name(first), month_name(last), _ => 10)
     set_market(prices, purchases: "")
-    set_limits("2027,0,1000\n2028,0,1000\n2029,0,1000")
+    set_rows("limits", "2027,0,1000\n2028,0,1000\n2029,0,1000")
     run = run_command("in --from {month_name(start)}")
     expect footer(run).filter(line => line.starts_with("Not considered")) == lines
     expect footer(run)[..lines.size] == lines
@@ -724,18 +735,14 @@ test "every price that --from rules out is named on one line, in its file's orde
 }
 
 test "a huge load before --from isn't searched, or warned of" with scenarios {
-  with_october(() => {
-    set_second_quarter("1000000", "10", "10")
+  with_folder(() => {
+    set_forecast("2028-04", "2028-06", hour => by_month(hour, [1000000, 10, 10]))
     set_market("base,2028-Q2,68,\npeak,2028-04,70,\nbase,2028-05,66,", purchases: "")
-    set_limits("2028,0,110")
+    set_rows("limits", "2028,0,110")
     run = run_command("in --from 2028-05")
     expect run.stdout.contains("base 2028-05    10  ")
     expect (run.stderr, run.exit_code) == (on_stderr(footer(run)), 0)
   })
-}
-
-fn refused(message: Str) -> CommandResult {
-  CommandResult { exit_code: 2, stderr: "powerplan: {message}\n" }
 }
 
 test "ditto marks that would swallow a row are refused" with scenarios {
@@ -793,8 +800,8 @@ test "sides that agree, notes of several lines and prices of one cent are accept
     Mismatch: 5,568.000 MWh now, 0.000 MWh with these orders.
 
     """
-  with_october(() => {
-    set_february(peak: 20, off_peak: 20)
+  with_folder(() => {
+    set_forecast("2028-02", "2028-02", _ => 20)
     set_market("base,2028-02,0.01,-0.01", purchases: "")
     write_file("in/purchases.csv", purchases)
     expect run_command("in") == CommandResult { stdout }
@@ -802,9 +809,8 @@ test "sides that agree, notes of several lines and prices of one cent are accept
 }
 
 test "a bid of zero is refused" with scenarios {
-  with_october(() => {
-    set_first_quarter()
-    write_file("in/forecast.csv", forecast_text("2028-01", "2028-03", "5"))
+  with_folder(() => {
+    set_forecast("2028-01", "2028-03", _ => 5)
     prices = "base,2028-Q1,92.10,91.60\nbase,2028-01,98.50,0\n"
       + "base,2028-02,96.25,95.75\nbase,2028-03,82.60,82.10"
     set_market(prices, purchases: "base,2028-01,5")
@@ -841,8 +847,8 @@ test "a price that isn't considered brings no warning of a long search" with sce
 
     """
   stderr = "powerplan: Not considered, since they deliver outside the forecast: peak 2029.\n"
-  with_october(() => {
-    set_february(peak: 100, off_peak: 100)
+  with_folder(() => {
+    set_forecast("2028-02", "2028-02", _ => 100)
     set_rows("blocks", "base,Mon-Sun,00:00-24:00,0.001\npeak,Mon-Fri,08:00-20:00,0.001")
     set_market("base,2028-02,90,\npeak,2029,90.80,", purchases: "")
     expect run_command("in") == CommandResult { stdout, stderr }
@@ -866,8 +872,8 @@ test "--keep-limits gives a plan that's within them with no warning, however sho
     Mismatch: 835,200.000 MWh now, 0.000 MWh with these orders.
 
     """
-  with_october(() => {
-    set_february(peak: 1200, off_peak: 1200)
+  with_folder(() => {
+    set_forecast("2028-02", "2028-02", _ => 1200)
     set_rows("blocks", "base,Mon-Sun,00:00-24:00,0.1\npeak,Mon-Fri,18:00-19:00,0.1")
     set_market("base,2028-02,90,\npeak,2028-02,110,", purchases: "")
     expect run_command("in --keep-limits") == CommandResult { stdout }
@@ -881,14 +887,14 @@ test "--keep-limits changes nothing, not even a warning, if no row of the table 
   set_time_limit(120s)
   peak = each("Mon,18:00-19:00", "Sat-Sun,03:00-04:00")
   command = "in --from 2028-05 {each("", "--sell", "--min-gain 500", "--hourly")}"
-  with_october(() => {
-    set_second_quarter("500", "100", "90")
+  with_folder(() => {
+    set_forecast("2028-04", "2028-06", hour => by_month(hour, [500, 100, 90]))
     set_rows("blocks", "base,Mon-Sun,00:00-24:00,2\npeak,{peak},0.001")
     set_market(
       "base,2028-05,66,65\npeak,2028-05,70,69\nbase,2028-06,66,65\npeak,2028-06,70,69",
       purchases: "base,2028,2",
     )
-    set_limits("2028,99,110")
+    set_rows("limits", "2028,99,110")
     usual = run_command(command)
     expect usual.stderr.count("\n") == 1 and usual.stderr.contains("2028-04 is under")
     expect run_command("{command} --keep-limits") == usual
