@@ -148,6 +148,34 @@ test "a month before --from has no row, but is still flagged" with scenarios {
   })
 }
 
+test "--keep-limits doesn't mend a month before --from" with scenarios {
+  stdout = """
+    Proposed orders
+    Buy           Lots     MW  Hours        MWh  EUR/MWh         EUR
+    base 2028-02     2  2.000    696  1,392.000    96.25  133,980.00
+    Total                             1,392.000           133,980.00
+
+    Months, in MWh
+    Month     Forecast   Existing   Proposed  Shortage  Surplus    Cover   Limits  Flag
+    2028-02  6,960.000  5,568.000  1,392.000     0.000    0.000  100.00%  90-110%
+    Total    6,960.000  5,568.000  1,392.000     0.000    0.000
+
+    Mismatch: 1,392.000 MWh now, 0.000 MWh with these orders.
+    Not considered, since their delivery has begun: base 2028-01.
+
+    """
+  with_folder(() => {
+    set_forecast("2028-01", "2028-02", _ => 10)
+    set_market("base,2028-01,98.50,\nbase,2028-02,96.25,", purchases: "base,2028-Q1,8")
+    stderr = on_stderr([
+      "Not considered, since their delivery has begun: base 2028-01.",
+      "2028-01 is under its coverage limits: 80.00%, against 90-110%",
+    ])
+    expect run_command("in --from 2028-02 --keep-limits")
+      == CommandResult { exit_code: 1, stdout, stderr }
+  })
+}
+
 test "the months before --from are still part of the forecast" with scenarios {
   with_folder(() => {
     forecast = forecast_text("2028-03", "2028-04", "6", changes: Map())

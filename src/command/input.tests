@@ -1,5 +1,6 @@
 // Which files the command accepts, and how it refuses the others.
 import server/scenarios { CommandResult, read_file_bytes, run_command, write_file }
+import ../fixtures { forecast_text }
 import ./helpers { inputs, refused, set_forecast, set_market, set_rows, with_folder, with_october }
 
 test "bad input gives no plan" with scenarios {
@@ -24,6 +25,17 @@ test "damaged input gives a plan or a refusal" (file: u8, position: u16, new_byt
     run = run_command("in")
     is_flagged = run.stdout.contains("UNDER") or run.stdout.contains("OVER")
     expect run.exit_code == if run.stdout.is_empty() { 2 } else if is_flagged { 1 } else { 0 }
+  })
+}
+
+test "a forecast that lacks an hour is refused" with scenarios {
+  with_folder(() => {
+    forecast = forecast_text("2028-02", "2028-02", "10")
+    write_file("in/forecast.csv", forecast.replace("2028-02-05,07:00,10\n", ""))
+    expect run_command("in") == refused(
+      "forecast.csv: line 105: expected 2028-02-05 07:00, but found 2028-02-05 08:00. "
+        + "List every hour of whole months in order, as the clock changes have them."
+    )
   })
 }
 
@@ -104,6 +116,17 @@ test "ditto marks that would swallow a row are refused" with scenarios {
     expect run_command("in {each("", "--hourly")}") == refused(
       "{name}: line {line}: quotes join several lines here, and may hide a row. "
         + "Remove any stray quote, or the note's line breaks or {separators}"
+    )
+  })
+}
+
+test "a stray quote that would draw a row into the header is refused" with scenarios {
+  with_folder(() => {
+    set_forecast("2028-02", "2028-02", _ => 10)
+    write_file("in/purchases.csv", "note,block,period,mw,\"\n\",base,2028,6,x\n")
+    expect run_command("in") == refused(
+      "purchases.csv: line 1: quotes join several lines here, and may hide a row. "
+        + "Remove any stray quote, or the note's line breaks or commas"
     )
   })
 }
