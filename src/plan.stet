@@ -101,11 +101,11 @@ pub fn Plan.of_orders(
 
 // Keeping the limits leaves no month further outside them, and so flags none that wasn't flagged.
 pub proof fn keeping_limits_harms_no_month(portfolio: Portfolio, goals: Goals, from: YearMonth?) {
-  claim if Plan(portfolio, Goals { ..goals, keep_limits: false }, from) returns usual
+  claim if Plan(portfolio, Goals { ..goals, keep_limits: false }, from) returns closest
       and Plan(portfolio, Goals { ..goals, keep_limits: true }, from) returns kept {
     every m, month in kept.months {
-      month.energy_outside_limits() <= usual.months[m].energy_outside_limits()
-        and (usual.months[m].is_outside_limits() or not month.is_outside_limits())
+      month.energy_outside_limits() <= closest.months[m].energy_outside_limits()
+        and (closest.months[m].is_outside_limits() or not month.is_outside_limits())
     }
   }
 }
@@ -115,8 +115,8 @@ pub proof fn first_month_changes_nothing(portfolio: Portfolio, goals: Goals, fir
   require every given in portfolio.months { given.month >= first }
 
   claim omissions.begun_products(portfolio, first).is_empty()
-  claim if Plan(portfolio, goals) returns usual and Plan(portfolio, goals, first) returns started {
-    started.orders == usual.orders and started.months == usual.months
+  claim if Plan(portfolio, goals) returns whole and Plan(portfolio, goals, first) returns started {
+    started.orders == whole.orders and started.months == whole.months
   }
 }
 

@@ -62,8 +62,8 @@ data Month {
   kinds: Map<HourKind, Int>,
   min_percent: Int,
   max_percent: Int,
-  usual_distance: Int? = none,  // How far outside its limits it is without --keep-limits.
-  held: [Int; 2] = [0, 0],      // Its net base and peak before any order.
+  closest_distance: Int? = none,  // How far outside its limits it is without --keep-limits.
+  held: [Int; 2] = [0, 0],        // Its net base and peak before any order.
 }
 
 data Market {
@@ -80,7 +80,7 @@ data Outcome {
   cost: Int = 0,
   flagged: Int = 0,
   distance: Int = 0,  // The energy outside the limits, in hundredths of a kWh.
-  worsened: Int = 0,  // The months that are further outside than usual.
+  worsened: Int = 0,  // The months that are further outside than in the closest plan.
   oversold: Int = 0,  // The holdings that end below zero, and lower than they were.
 }
 
@@ -119,7 +119,7 @@ fn Market.outcome(self, lots: [Int]) -> Outcome {
     nearest = (bought * 100).clamp(forecast * month.min_percent, forecast * month.max_percent)
     distance = (bought * 100 - nearest).abs()
     outcome.distance += distance
-    if month.usual_distance is some(usual) and distance > usual { outcome.worsened += 1 }
+    if month.closest_distance is some(closest) and distance > closest { outcome.worsened += 1 }
   }
 
   outcome
@@ -296,12 +296,12 @@ fn Market.lots_of(self, plan: Plan) -> List<Int> {
   })
 }
 
-// Lists that tie may leave different distances, so these come from the program's own usual plan.
-fn Market.set_usual_distances(edit self, given: Portfolio, goals: Goals) {
+// Lists that tie may leave different distances, so these come from the program's own closest plan.
+fn Market.set_closest_distances(edit self, given: Portfolio, goals: Goals) {
   if not goals.keep_limits { return }
   lots = @lots_of(Plan(given, Goals { ..goals, keep_limits: false }, @from))
   for edit month in @months {
-    month.usual_distance = Market { quotes: @quotes, months: [month] }.outcome(lots).distance
+    month.closest_distance = Market { quotes: @quotes, months: [month] }.outcome(lots).distance
   }
 }
 
@@ -403,7 +403,7 @@ fn Market.best_rank(self, goals: Goals) -> Rank {
 fn expect_best(seed: Int, goals: Goals, draw: Draw = Draw {}) {
   quote_count = (if goals.keep_limits { 4 } else { 5 }) - if draw.has_sales { 1 } else { 0 }
   var (given, market) = random_case(seed, draw, quote_count)
-  market.set_usual_distances(given, goals)
+  market.set_closest_distances(given, goals)
   ours = market.outcome_of(Plan(given, goals, market.from))
   expect market.every_outcome(goals).map(other => other.rank(goals)).min() == ours.rank(goals)
 }
@@ -509,7 +509,7 @@ fn expect_best_of_many(seed: Int, goals: Goals, top_mw: Int, has_begun: Bool = f
   }
 
   var (given, market) = random_case(seed, draw, spans.size * (1 + rng.below(2)))
-  market.set_usual_distances(given, goals)
+  market.set_closest_distances(given, goals)
   expect market.outcome_of(Plan(given, goals, market.from)).rank(goals) == market.best_rank(goals)
 }
 

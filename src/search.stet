@@ -7,7 +7,7 @@ import ./balance { MonthBalance }
 import ./blocks { Definitions, Product, Shape }
 import ./coverage { Distance, Status }
 import ./open_position { OpenPosition, Run }
-import ./orders { LotCount, Offer, Order }
+import ./orders { Offer, Order }
 import ./period { Period, is_past }
 import ./portfolio { Portfolio, Side }
 import ./units { LotSize, Mw, Mwh }
@@ -32,17 +32,17 @@ fn search(take years: List<Node>, definitions: Definitions) -> List<Order> {
   list
 }
 
-fn usual_years(portfolio: Portfolio, goals: Goals) -> List<Node> {
-  usual_goals = Goals { ..goals, keep_limits: false }
-  years_of(portfolio).map(year => Node(year, portfolio, usual_goals, usual: []))
+fn closest_years(portfolio: Portfolio, goals: Goals) -> List<Node> {
+  closest_goals = Goals { ..goals, keep_limits: false }
+  years_of(portfolio).map(year => Node(year, portfolio, closest_goals, closest_months: []))
 }
 
 fn closest_orders(portfolio: Portfolio, goals: Goals) -> List<Order> {
-  search(usual_years(portfolio, goals), portfolio.definitions)
+  search(closest_years(portfolio, goals), portfolio.definitions)
 }
 
-// A second search, to keep the limits. `usual` has the months as they'd be without that goal.
-type Mending { years: List<Node>, usual: List<MonthBalance> }
+// A second search, to keep the limits. `closest_months` are as the closest list leaves them.
+type Mending { years: List<Node>, closest_months: List<MonthBalance> }
 
 // The list that follows the forecast most closely, and any search that still has to mend it.
 pub type Draft { closest: List<Order>, mending: Mending? = none }
@@ -52,21 +52,21 @@ pub fn Draft.new(portfolio: Portfolio, remaining: Portfolio, goals: Goals) -> Dr
   closest = closest_orders(remaining, goals)
   if not goals.keep_limits { return Draft { closest } }
 
-  usual = balance.with_orders(portfolio, closest)
-  has_flagged_row = usual.any(
+  closest_months = balance.with_orders(portfolio, closest)
+  has_flagged_row = closest_months.any(
     balanced => balanced.distance() > 0 and remaining.has_forecast_for(:month(balanced.month))
   )
 
   if not has_flagged_row { return Draft { closest } }
-  years = years_of(remaining).map(year => narrowed_year(year, remaining, goals, usual))
-  Draft { closest, mending: Mending { years, usual } }
+  years = years_of(remaining).map(year => narrowed_year(year, remaining, goals, closest_months))
+  Draft { closest, mending: Mending { years, closest_months } }
 }
 
 pub fn Draft.finish(self, portfolio: Portfolio) -> List<Order> {
   mending = @mending else return @closest
   list = search(mending.years, portfolio.definitions)
   for at, month in balance.with_orders(portfolio, list) {
-    if month.distance() > mending.usual[at].distance() {
+    if month.distance() > mending.closest_months[at].distance() {
       panic("the closest list worsens no month, so the best one can't")
     }
   }
@@ -76,22 +76,22 @@ pub fn Draft.finish(self, portfolio: Portfolio) -> List<Order> {
 
 // Each period's orders come before those of its parts. None of them delivers before `from`.
 pub fn best_orders(portfolio: Portfolio, goals: Goals, from: YearMonth? = none) -> List<Order> {
-  spec usual_orders = closest_orders(portfolio.starting(from), goals)
+  spec closest = closest_orders(portfolio.starting(from), goals)
   claim if goals.keep_limits {
-    every at, usual in balance.with_orders(portfolio, usual_orders) {
+    every at, month in balance.with_orders(portfolio, closest) {
       balance.with_orders(portfolio, result)[at].energy_outside_limits()
-        <= usual.energy_outside_limits()
+        <= month.energy_outside_limits()
     }
   } else {
-    identical(result, usual_orders)
+    identical(result, closest)
   }
 
   // If no month from `from` on is flagged, keeping the limits changes no order.
-  spec has_flagged_row = any usual in balance.with_orders(portfolio, usual_orders) {
-    usual.is_outside_limits() and not is_past(usual.month, from)
+  spec has_flagged_row = any month in balance.with_orders(portfolio, closest) {
+    month.is_outside_limits() and not is_past(month.month, from)
   }
 
-  claim has_flagged_row or identical(result, usual_orders)
+  claim has_flagged_row or identical(result, closest)
 
   Draft(portfolio, portfolio.starting(from), goals).finish(portfolio)
 }

@@ -308,8 +308,8 @@ test "an upper limit is reached by selling, even at more mismatch" {
 }
 
 // The search as it is before any narrowing.
-fn whole_years(given: Portfolio, goals: Goals, usual: [MonthBalance]) -> List<Node> {
-  years_of(given).map(year => Node(year, given, goals, usual))
+fn whole_years(given: Portfolio, goals: Goals, closest_months: [MonthBalance]) -> List<Node> {
+  years_of(given).map(year => Node(year, given, goals, closest_months))
 }
 
 // The forecast has December 2027 to April 2028, and trading may start in any of its months.
@@ -332,8 +332,8 @@ test "no price or bid that isn't considered adds a step to the search" {
     }
   }
 
-  expect search_steps(whole_years(with_more, goals, usual: []))
-    == search_steps(whole_years(without, goals, usual: []))
+  expect search_steps(whole_years(with_more, goals, closest_months: []))
+    == search_steps(whole_years(without, goals, closest_months: []))
 }
 
 // A quarter with uneven load and a short peak, where lists often tie. One shape may have lots so

@@ -148,10 +148,10 @@ class Case:
         return mismatch, max(low * forecast - 100 * bought, 100 * bought - high * forecast, 0)
 
     @functools.cached_property
-    def usual_distances(self):
-        usual = self.planned_lots(keep_limits=False)
+    def closest_distances(self):
+        closest = self.planned_lots(keep_limits=False)
         return {
-            month: self.mismatch_and_distance(month, *lots_in(month, usual))[1]
+            month: self.mismatch_and_distance(month, *lots_in(month, closest))[1]
             for month in months_in("2028")
         }
 
@@ -161,7 +161,7 @@ class Case:
         oversold = sum(after < 0 and after < before for before, after in changes)
         if not self.keep_limits:
             return (oversold, 0, 0, mismatch, 0, 0)
-        is_worse = distance > self.usual_distances[month]
+        is_worse = distance > self.closest_distances[month]
         return (oversold, int(is_worse), int(distance > 0), mismatch, 0, 0)
 
     @functools.cache

@@ -78,8 +78,8 @@ test "--keep-limits changes nothing, not even a warning, if no row of the table 
       purchases: "base,2028,2",
     )
     set_rows("limits", "2028,99,110")
-    usual = run_command(command)
-    expect usual.stderr.count("\n") == 1 and usual.stderr.contains("2028-04 is under")
-    expect run_command("{command} --keep-limits") == usual
+    closest = run_command(command)
+    expect closest.stderr.count("\n") == 1 and closest.stderr.contains("2028-04 is under")
+    expect run_command("{command} --keep-limits") == closest
   })
 }

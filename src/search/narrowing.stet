@@ -72,11 +72,11 @@ fn narrowed_year(
   period: Period,
   portfolio: Portfolio,
   goals: Goals,
-  usual: [MonthBalance],
+  closest_months: [MonthBalance],
 ) -> Node {
-  var year = Node(period, portfolio, goals, usual)
+  var year = Node(period, portfolio, goals, closest_months)
   definitions = year.grid(Lots {}).rough_lots(portfolio.definitions) else return year
-  var rough_year = Node(period, Portfolio { ..portfolio, definitions }, goals, usual)
+  var rough_year = Node(period, Portfolio { ..portfolio, definitions }, goals, closest_months)
   (rough, _) = rough_year.best_lots(Lots {}, definitions)
 
   months = year.month_ranges(portfolio.definitions)

@@ -30,7 +30,7 @@ fn search_steps(years: [Node]) -> i128 {
 }
 
 pub fn steps_to_draft(remaining: Portfolio, goals: Goals) -> i128 {
-  search_steps(usual_years(remaining, goals))
+  search_steps(closest_years(remaining, goals))
 }
 
 pub fn Draft.steps_to_finish(self) -> i128 {

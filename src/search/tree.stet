@@ -19,7 +19,12 @@ type Node {
 // the sale, as if it began from a holding of no lots.
 type Survey { least_peak: Int, columns: List<Valleys<Score>> }
 
-fn Node.new(period: Period, portfolio: Portfolio, goals: Goals, usual: [MonthBalance]) -> Node {
+fn Node.new(
+  period: Period,
+  portfolio: Portfolio,
+  goals: Goals,
+  closest_months: [MonthBalance],
+) -> Node {
   // A period looks as far as any of its months needs.
   claim match result.content {
     :month(open, _) => {
@@ -49,12 +54,12 @@ fn Node.new(period: Period, portfolio: Portfolio, goals: Goals, usual: [MonthBal
       peak: useful_lots(forecast.month, position, :peak, -least_allowed.base, portfolio, goals),
     }
 
-    furthest = usual.first_where(balanced => balanced.month == forecast.month)?.distance()
+    furthest = closest_months.first_where(balanced => balanced.month == forecast.month)?.distance()
     return Node { content: :month(position, furthest), base, peak, least_allowed, most_useful }
   }
 
   // A month with no forecast gets here too. It has no parts, and so adds nothing to a score.
-  parts = period.parts().map(part => Node(part, portfolio, goals, usual))
+  parts = period.parts().map(part => Node(part, portfolio, goals, closest_months))
   var least_allowed = Lots {}, most_useful = Lots {}
   for part in parts {
     least_allowed = least_allowed.min(part.least_allowed)
