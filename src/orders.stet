@@ -60,8 +60,7 @@ pub fn offer_for(product: Product, side: Side, portfolio: Portfolio) -> Offer? {
   spec has_price = portfolio.prices.get(product)?.to(side) is not none
   claim (result is not none) == (has_price and portfolio.has_forecast_for(product.period))
 
-  price = try portfolio.prices.get(product)?.to(side)
-  if not portfolio.has_forecast_for(product.period) { return none }
+  price = try portfolio.price_for(product, side)
   lot = portfolio.definitions.lot(product.shape)
   Offer { product, side, lot, price, hours: delivery_hours(product, portfolio) }
 }
@@ -88,14 +87,9 @@ pub fn sellable_lots(shape: Shape, month: YearMonth, portfolio: Portfolio) -> In
     }
   }
 
-  has_bid = portfolio.prices.any((product, _) => {
-    product.shape == shape
-      and product.period.has(month)
-      and offer_for(product, :sell, portfolio) is not none
-  })
-
+  if not portfolio.can_trade(:sell, shape, month) { return 0 }
   held = portfolio.holding(shape, month)
-  if has_bid and held > 0 { held.units / portfolio.definitions.lot(shape).units } else { 0 }
+  if held > 0 { held.units / portfolio.definitions.lot(shape).units } else { 0 }
 }
 
 pub type LotCount = Int where it >= 1

@@ -38,6 +38,19 @@ pub fn Portfolio.has_forecast_for(self, period: Period) -> Bool {
   period.months().all(month => @months.any(forecast => forecast.month == month))
 }
 
+// Returns none if the product can't be traded that way.
+pub fn Portfolio.price_for(self, product: Product, side: Side) -> Price? {
+  price = try @prices.get(product)?.to(side)
+  if @has_forecast_for(product.period) { price } else { none }
+}
+
+// Says whether any product that delivers this shape in this month can be traded that way.
+pub fn Portfolio.can_trade(self, side: Side, shape: Shape, month: YearMonth) -> Bool {
+  @prices.any((product, _) => {
+    product.shape == shape and product.period.has(month) and @price_for(product, side) is not none
+  })
+}
+
 // Cuts the earlier months out of the forecast, so that nothing that delivers in one is on offer.
 pub fn Portfolio.starting(self, from: YearMonth?) -> Portfolio {
   claim identical(result, Portfolio { ..self, months: result.months })

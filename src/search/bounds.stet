@@ -68,14 +68,7 @@ fn useful_lots(
     result == 0
   }
 
-  can_buy = portfolio.prices.any((product, prices) => {
-    product.shape == shape
-      and product.period.has(month)
-      and prices.ask is not none
-      and portfolio.has_forecast_for(product.period)
-  })
-
-  if not can_buy { return 0 }
+  if not portfolio.can_trade(:buy, shape, month) { return 0 }
 
   sold: Mw = portfolio.definitions.lot(shape.other()) * other_sold
   var power = position.most_useful(shape, sold)
