@@ -55,6 +55,7 @@ pub fn portfolio_of(first: Str, last: Str, demand_in: fn(Hour) -> Power) -> Port
     prices: Map(),
     limit_periods: months.map(given => Period.month(given.month)),
     clock_changes: german_changes(),
+    first_tradable: month_of(first),
   }
 }
 

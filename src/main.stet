@@ -79,45 +79,40 @@ fn warn_of_long_search() {
 }
 
 // Only the first search shows whether a second is needed, so the warning may come between them.
-fn plan_with_warning(
-  portfolio: Portfolio,
-  goals: Goals,
-  from: YearMonth?,
-  most_unwarned: i128,
-) -> Plan {
-  claim result == Plan(portfolio, goals, from)
+fn plan_with_warning(portfolio: Portfolio, goals: Goals, most_unwarned: i128) -> Plan {
+  claim result == Plan(portfolio, goals)
 
-  remaining = portfolio.starting(from)
-  steps = search.steps_to_draft(remaining, goals)
+  steps = search.steps_to_draft(portfolio, goals)
   if steps > most_unwarned { warn_of_long_search() }
 
-  draft = Draft(portfolio, remaining, goals)
+  draft = Draft(portfolio, goals)
   if steps <= most_unwarned < steps + draft.steps_to_finish() { warn_of_long_search() }
 
-  Plan.of_orders(draft.finish(portfolio), portfolio, goals, from)
+  Plan.of_orders(draft.finish(), portfolio, goals)
 }
 
 fn main() -> u8 {
   // What's printed is the plan for the folder and the options on the command line.
   claim before print_and_flag(output, plan, notices) {
     any cli.read<Options>(_, _, _, _, _) returned asked {
-      any folder.read_portfolio(from, needs_bids) returned given {
+      any folder.read_portfolio(path, needs_bids) returned given {
         wanted = Goals {
           keep_limits: asked.keep_limits,
           min_gain: asked.min_gain,
           sell: asked.sell,
         }
 
-        from == asked.folder.path()
+        started = if asked.from is some(first) { given.starting(first) } else { given }
+        path == asked.folder.path()
           and needs_bids == asked.sell
-          and plan == Plan(given, wanted, asked.from)
+          and plan == Plan(started, wanted)
           and output
             == if asked.hourly {
-              report.hourly_csv(plan)
+              report.hourly_csv(plan, started)
             } else {
-              report.summary(plan, given, asked.sell)
+              report.summary(plan, started, asked.sell)
             }
-          and notices == report.notices(given, asked.from)
+          and notices == report.notices(started)
       }
     }
   }
@@ -142,21 +137,25 @@ fn main() -> u8 {
   }
 
   options = cli.read<Options>("powerplan") catch e { return cli.report(e) }
-  portfolio = folder.read_portfolio(options.folder.path(), needs_bids: options.sell) catch e {
+  var portfolio = folder.read_portfolio(options.folder.path(), needs_bids: options.sell) catch e {
     return complain(exit_bad_input, e.message)
   }
 
-  if options.from is some(month) and not portfolio.has_forecast_for(:month(month)) {
-    return complain(exit_bad_input, "--from {month} isn't a month of the forecast")
+  if options.from is some(month) {
+    if not portfolio.has_forecast_for(:month(month)) {
+      return complain(exit_bad_input, "--from {month} isn't a month of the forecast")
+    }
+
+    portfolio = portfolio.starting(month)
   }
 
   goals = Goals { keep_limits: options.keep_limits, min_gain: options.min_gain, sell: options.sell }
-  plan = plan_with_warning(portfolio, goals, options.from, search.steps_in_half_minute)
+  plan = plan_with_warning(portfolio, goals, search.steps_in_half_minute)
   output = if options.hourly {
-    report.hourly_csv(plan)
+    report.hourly_csv(plan, portfolio)
   } else {
     report.summary(plan, portfolio, with_sides: options.sell)
   }
 
-  print_and_flag(output, plan, report.notices(portfolio, plan.from))
+  print_and_flag(output, plan, report.notices(portfolio))
 }

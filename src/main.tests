@@ -11,6 +11,6 @@ test "both searches of --keep-limits count towards a long one, which is warned o
 
   steps = search.steps_to_draft(given, Goals {}) * if is_flagged and keep_limits { 2 } else { 1 }
   (most_unwarned, warnings) = each((steps, 0), (steps - 1, 1), (0, 1))
-  _ = plan_with_warning(given, Goals { keep_limits }, from: none, most_unwarned: most_unwarned)
+  _ = plan_with_warning(given, Goals { keep_limits }, most_unwarned)
   expect Log.line.calls.size == warnings
 }

@@ -6,15 +6,15 @@ import ./period { Period }
 import ./portfolio { Portfolio }
 
 // What also delivers outside the forecast is left to `unusable_prices`.
-pub fn begun_products(portfolio: Portfolio, from: YearMonth?) -> List<Product> {
+pub fn begun_products(portfolio: Portfolio) -> List<Product> {
   claim every product: Product {
     result.has(product)
       == (portfolio.prices.has(product)
-        and product.period.has_begun(from)
+        and portfolio.has_begun(product.period)
         and portfolio.has_forecast_for(product.period))
   }
 
-  begun = portfolio.prices.keys().filter(product => product.period.has_begun(from))
+  begun = portfolio.prices.keys().filter(product => portfolio.has_begun(product.period))
   begun.filter(product => portfolio.has_forecast_for(product.period))
 }
 

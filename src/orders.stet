@@ -47,18 +47,22 @@ pub spec fn is_on_offer(offer: Offer, portfolio: Portfolio) -> Bool {
       :peak => portfolio.definitions.peak_lot
     }
     and portfolio.has_forecast_for(offer.product.period)
+    and not portfolio.has_begun(offer.product.period)
     and offer.hours == hours_delivered(offer.product, portfolio)
 }
 
-// A product can be traded one way if it has a price for that, and there's a forecast for all of its
-// months.
+// A product can be traded one way if it has a price for that, there's a forecast for all of its
+// months, and none of them is past.
 pub fn offer_for(product: Product, side: Side, portfolio: Portfolio) -> Offer? {
   claim if result is some(offer) {
     offer.product == product and offer.side == side and is_on_offer(offer, portfolio)
   }
 
   spec has_price = portfolio.prices.get(product)?.to(side) is not none
-  claim (result is not none) == (has_price and portfolio.has_forecast_for(product.period))
+  claim (result is not none)
+    == (has_price
+      and portfolio.has_forecast_for(product.period)
+      and not portfolio.has_begun(product.period))
 
   price = try portfolio.price_for(product, side)
   lot = portfolio.definitions.lot(product.shape)
@@ -82,7 +86,8 @@ pub fn sellable_lots(shape: Shape, month: YearMonth, portfolio: Portfolio) -> In
     if product.shape == shape
         and product.period.has(month)
         and prices.bid is not none
-        and portfolio.has_forecast_for(product.period) {
+        and portfolio.has_forecast_for(product.period)
+        and not portfolio.has_begun(product.period) {
       kw < (result + 1) * lot
     }
   }

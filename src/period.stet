@@ -52,15 +52,6 @@ fn months_of(year: time.Year, first: time.Month, last: time.Month) -> List<YearM
   months
 }
 
-// `from` is the first month that can still be traded. If there's none, they all can.
-pub fn is_past(month: YearMonth, from: YearMonth?) -> Bool { from is some(first) and month < first }
-
-pub fn Period.has_begun(self, from: YearMonth?) -> Bool {
-  claim result == any month: YearMonth { @has(month) and from is some(first) and month < first }
-
-  @months().any(month => is_past(month, from))
-}
-
 // Returns a year's quarters, or a quarter's months.
 pub fn Period.parts(self) -> List<Period> {
   match self {

@@ -23,14 +23,3 @@ test "each month of a year or a quarter is in just one of its parts" {
     expect period.parts().count(part => part.has(month)) == if period.has(month) { 1 } else { 0 }
   }
 }
-
-test "a period has begun if any of its months is before the first that can be traded" {
-  february = month_of("2028-02")
-  for name in ["2027", "2027-12", "2028", "2028-Q1", "2028-01"] {
-    expect period_of(name).has_begun(february) and not period_of(name).has_begun(none)
-  }
-
-  for name in ["2028-02", "2028-03", "2028-Q2", "2029-01", "2029"] {
-    expect not period_of(name).has_begun(february)
-  }
-}

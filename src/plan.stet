@@ -7,33 +7,26 @@ import ./orders { Order }
 import ./portfolio { Portfolio }
 import ./search { Goals }
 
-// `from` is the first month that can still be traded. `months` has the earlier ones too, since they
-// may have to be flagged.
-pub data Plan { orders: List<Order>, months: List<MonthBalance>, from: YearMonth? }
+// `months` has the past ones too, since they may have to be flagged.
+pub data Plan { orders: List<Order>, months: List<MonthBalance> }
 
 // The command takes the same steps one by one, to warn between them, and is proved to get this
 // plan.
-pub fn Plan.new(portfolio: Portfolio, goals: Goals = Goals {}, from: YearMonth? = none) -> Plan {
-  claim identical(result.orders, search.best_orders(portfolio, goals, from))
+pub fn Plan.new(portfolio: Portfolio, goals: Goals = Goals {}) -> Plan {
+  claim identical(result.orders, search.best_orders(portfolio, goals))
 
-  Plan.of_orders(search.best_orders(portfolio, goals, from), portfolio, goals, from)
+  Plan.of_orders(search.best_orders(portfolio, goals), portfolio, goals)
 }
 
 // Every plan is made here, so these claims hold of `Plan.new` too.
-pub fn Plan.of_orders(
-  take proposed: List<Order>,
-  portfolio: Portfolio,
-  goals: Goals,
-  from: YearMonth?,
-) -> Plan {
-  claim result.from == from
+pub fn Plan.of_orders(take proposed: List<Order>, portfolio: Portfolio, goals: Goals) -> Plan {
   claim identical(result.orders, proposed)
   claim every order in result.orders { orders.is_on_offer(order.offer, portfolio) }
 
   // No order delivers before the first month that can be traded.
   claim every order in result.orders {
     every month: YearMonth {
-      if from is some(first) and order.offer.product.period.has(month) { month >= first }
+      if order.offer.product.period.has(month) { month >= portfolio.first_tradable }
     }
   }
 
@@ -71,7 +64,7 @@ pub fn Plan.of_orders(
     panic("the search proposed something that isn't on offer")
   }
 
-  if proposed.any(order => order.offer.product.period.has_begun(from)) {
+  if proposed.any(order => portfolio.has_begun(order.offer.product.period)) {
     panic("the search proposed a product whose delivery has begun")
   }
 
@@ -96,13 +89,13 @@ pub fn Plan.of_orders(
       == given.demand.sum(demand => orders.kw_of(proposed, demand.hour, peak))
   }
 
-  Plan { orders: proposed, months, from }
+  Plan { orders: proposed, months }
 }
 
 // Keeping the limits leaves no month further outside them, and so flags none that wasn't flagged.
-pub proof fn keeping_limits_harms_no_month(portfolio: Portfolio, goals: Goals, from: YearMonth?) {
-  claim if Plan(portfolio, Goals { ..goals, keep_limits: false }, from) returns closest
-      and Plan(portfolio, Goals { ..goals, keep_limits: true }, from) returns kept {
+pub proof fn keeping_limits_harms_no_month(portfolio: Portfolio, goals: Goals) {
+  claim if Plan(portfolio, Goals { ..goals, keep_limits: false }) returns closest
+      and Plan(portfolio, Goals { ..goals, keep_limits: true }) returns kept {
     every m, month in kept.months {
       month.energy_outside_limits() <= closest.months[m].energy_outside_limits()
         and (closest.months[m].is_outside_limits() or not month.is_outside_limits())
@@ -112,10 +105,13 @@ pub proof fn keeping_limits_harms_no_month(portfolio: Portfolio, goals: Goals, f
 
 // Starting in the forecast's first month rules nothing out, and gives the same orders and balance.
 pub proof fn first_month_changes_nothing(portfolio: Portfolio, goals: Goals, first: YearMonth) {
+  // This is how a portfolio is read, before any --from.
+  require portfolio.first_tradable == first
   require every given in portfolio.months { given.month >= first }
 
-  claim omissions.begun_products(portfolio, first).is_empty()
-  claim if Plan(portfolio, goals) returns whole and Plan(portfolio, goals, first) returns started {
+  claim omissions.begun_products(portfolio.starting(first)).is_empty()
+  claim if Plan(portfolio, goals) returns whole
+      and Plan(portfolio.starting(first), goals) returns started {
     started.orders == whole.orders and started.months == whole.months
   }
 }

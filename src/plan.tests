@@ -70,8 +70,7 @@ data Market {
   quotes: List<Quote>,
   months: List<Month>,
   top_mw: Int = 3,
-  short_mw: Int = 0,        // No holding is further below zero than this.
-  from: YearMonth? = none,  // This is for the program. The model just has fewer quotes.
+  short_mw: Int = 0,  // No holding is further below zero than this.
 }
 
 data Outcome {
@@ -277,15 +276,14 @@ fn random_case(seed: Int, draw: Draw, quote_count: Size) -> (Portfolio, Market) 
   quotes.retain(quote => draw.forecast.covers(quote.span))
 
   // Nor may a list have what delivers in any month before trading starts.
-  var start: YearMonth? = none
   if draw.has_begun {
     number = draw.forecast.first + rng.below(months.size)
     quotes.retain(quote => quote.span.first >= number)
-    start = month_of(month_span(number).name())
+    given.first_tradable = month_of(month_span(number).name())
   }
 
   short_mw = if draw.has_sales { 1 } else { 0 }
-  (given, Market { quotes, months, top_mw: draw.top_mw, short_mw, from: start })
+  (given, Market { quotes, months, top_mw: draw.top_mw, short_mw })
 }
 
 fn Market.lots_of(self, plan: Plan) -> List<Int> {
@@ -299,7 +297,7 @@ fn Market.lots_of(self, plan: Plan) -> List<Int> {
 // Lists that tie may leave different distances, so these come from the program's own closest plan.
 fn Market.set_closest_distances(edit self, given: Portfolio, goals: Goals) {
   if not goals.keep_limits { return }
-  lots = @lots_of(Plan(given, Goals { ..goals, keep_limits: false }, @from))
+  lots = @lots_of(Plan(given, Goals { ..goals, keep_limits: false }))
   for edit month in @months {
     month.closest_distance = Market { quotes: @quotes, months: [month] }.outcome(lots).distance
   }
@@ -404,7 +402,7 @@ fn expect_best(seed: Int, goals: Goals, draw: Draw = Draw {}) {
   quote_count = (if goals.keep_limits { 4 } else { 5 }) - if draw.has_sales { 1 } else { 0 }
   var (given, market) = random_case(seed, draw, quote_count)
   market.set_closest_distances(given, goals)
-  ours = market.outcome_of(Plan(given, goals, market.from))
+  ours = market.outcome_of(Plan(given, goals))
   expect market.every_outcome(goals).map(other => other.rank(goals)).min() == ours.rank(goals)
 }
 
@@ -510,7 +508,7 @@ fn expect_best_of_many(seed: Int, goals: Goals, top_mw: Int, has_begun: Bool = f
 
   var (given, market) = random_case(seed, draw, spans.size * (1 + rng.below(2)))
   market.set_closest_distances(given, goals)
-  expect market.outcome_of(Plan(given, goals, market.from)).rank(goals) == market.best_rank(goals)
+  expect market.outcome_of(Plan(given, goals)).rank(goals) == market.best_rank(goals)
 }
 
 test "the best list is found among all the products, for up to 20 lots of demand" {

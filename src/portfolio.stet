@@ -1,9 +1,9 @@
-// All that the back office supplies, once it's been read and checked.
+// All that the back office supplies, once it's been read and checked, and when trading starts.
 import time { YearMonth }
 import ./blocks { Block, Definitions, Product, Shape }
 import ./calendar { ClockChanges, Hour }
 import ./coverage { Limits }
-import ./period { Period, is_past }
+import ./period { Period }
 import ./units { Mw, Power, Price }
 
 pub data Demand { hour: Hour, power: Power }
@@ -28,6 +28,7 @@ pub data Portfolio {
   prices: Map<Product, Prices>,
   limit_periods: List<Period>,  // All that have limits, whether or not a month is judged by them.
   clock_changes: ClockChanges,
+  first_tradable: YearMonth,  // The month of --from, or else the forecast's first.
 }
 
 pub fn Portfolio.has_forecast_for(self, period: Period) -> Bool {
@@ -38,10 +39,24 @@ pub fn Portfolio.has_forecast_for(self, period: Period) -> Bool {
   period.months().all(month => @months.any(forecast => forecast.month == month))
 }
 
+pub fn Portfolio.starting(take self, first: YearMonth) -> Portfolio {
+  claim identical(result, Portfolio { ..old self, first_tradable: first })
+
+  Portfolio { ..self, first_tradable: first }
+}
+
+pub fn Portfolio.is_past(self, month: YearMonth) -> Bool { month < @first_tradable }
+
+pub fn Portfolio.has_begun(self, period: Period) -> Bool {
+  claim result == any month: YearMonth { period.has(month) and month < @first_tradable }
+
+  period.months().any(month => @is_past(month))
+}
+
 // Returns none if the product can't be traded that way.
 pub fn Portfolio.price_for(self, product: Product, side: Side) -> Price? {
   price = try @prices.get(product)?.to(side)
-  if @has_forecast_for(product.period) { price } else { none }
+  if @has_forecast_for(product.period) and not @has_begun(product.period) { price } else { none }
 }
 
 // Says whether any product that delivers this shape in this month can be traded that way.
@@ -49,17 +64,6 @@ pub fn Portfolio.can_trade(self, side: Side, shape: Shape, month: YearMonth) -> 
   @prices.any((product, _) => {
     product.shape == shape and product.period.has(month) and @price_for(product, side) is not none
   })
-}
-
-// Cuts the earlier months out of the forecast, so that nothing that delivers in one is on offer.
-pub fn Portfolio.starting(self, from: YearMonth?) -> Portfolio {
-  claim identical(result, Portfolio { ..self, months: result.months })
-  claim result.months == match from {
-    some(first) => @months.filter(forecast => forecast.month >= first)
-    none => @months
-  }
-
-  Portfolio { ..self, months: @months.filter(forecast => not is_past(forecast.month, from)) }
 }
 
 // The net power of one shape that past trades deliver in a month.

@@ -1,50 +1,45 @@
 // Writes a plan out for the trader.
 import csv
-import time { YearMonth }
 import unicode { Align }
 import ./balance { HourBalance, MonthBalance, Totals }
 import ./calendar
 import ./coverage { Percent, Status }
 import ./omissions
 import ./orders { Order }
-import ./period { is_past }
 import ./plan { Plan }
 import ./portfolio { Portfolio }
 
 // `with_sides` begins each order with "buy" or "sell".
 pub fn summary(plan: Plan, portfolio: Portfolio, with_sides: Bool = false) -> Text {
-  spec month_table = format_rows(month_rows(shown(plan.months, plan.from)))
+  spec month_table = format_rows(month_rows(shown(plan.months, portfolio)))
   claim result.starts_with(
     "Proposed orders\n{order_table(plan.orders, with_sides)}\nMonths, in MWh\n{month_table}"
   )
-  claim result.ends_with(notice_lines(portfolio, plan.from))
+  claim result.ends_with(notice_lines(portfolio))
 
-  months = shown(plan.months, plan.from)
-  before = totals_of(shown(balance.of_months(portfolio, []), plan.from)).mismatch()
+  months = shown(plan.months, portfolio)
+  before = totals_of(shown(balance.of_months(portfolio, []), portfolio)).mismatch()
   after = totals_of(months).mismatch()
   var text = "Proposed orders\n{order_table(plan.orders, with_sides)}\n"
   text.add("Months, in MWh\n{format_rows(month_rows(months))}\n")
   text.add("Mismatch: {amount(before)} MWh now, {amount(after)} MWh with these orders.\n")
-  text.add(notice_lines(portfolio, plan.from))
+  text.add(notice_lines(portfolio))
   text
 }
 
-fn shown(months: [MonthBalance], from: YearMonth?) -> List<MonthBalance> {
-  claim result == match from {
-    some(first) => months.filter(month => month.month >= first)
-    none => months
-  }
+fn shown(months: [MonthBalance], portfolio: Portfolio) -> List<MonthBalance> {
+  claim result == months.filter(month => month.month >= portfolio.first_tradable)
 
-  months.filter(month => not is_past(month.month, from))
+  months.filter(month => not portfolio.is_past(month.month))
 }
 
-fn notice_lines(portfolio: Portfolio, from: YearMonth?) -> Text {
-  notices(portfolio, from).map(line => "{line}\n").join("")
+fn notice_lines(portfolio: Portfolio) -> Text {
+  notices(portfolio).map(line => "{line}\n").join("")
 }
 
 // Names what was left out of the plan.
-pub fn notices(portfolio: Portfolio, from: YearMonth?) -> List<Text> {
-  claim every product in omissions.begun_products(portfolio, from) {
+pub fn notices(portfolio: Portfolio) -> List<Text> {
+  claim every product in omissions.begun_products(portfolio) {
     result.any(line => line.contains("{product}"))
   }
 
@@ -60,7 +55,7 @@ pub fn notices(portfolio: Portfolio, from: YearMonth?) -> List<Text> {
     result.any(line => line.contains("{month}"))
   }
 
-  begun = omissions.begun_products(portfolio, from)
+  begun = omissions.begun_products(portfolio)
   prices = omissions.unusable_prices(portfolio)
   purchases = omissions.uncounted_purchases(portfolio)
   limits = omissions.unused_limits(portfolio)
@@ -210,10 +205,10 @@ spec fn csv_lines(rows: [List<Text>]) -> [u8] {
   rows.flat_map(row => csv.format_row(row, row.size, ',') + "\n")
 }
 
-pub fn hourly_csv(plan: Plan) -> Text {
-  claim result == csv_lines(hourly_rows(shown(plan.months, plan.from)))
+pub fn hourly_csv(plan: Plan, portfolio: Portfolio) -> Text {
+  claim result == csv_lines(hourly_rows(shown(plan.months, portfolio)))
 
-  rows = hourly_rows(shown(plan.months, plan.from))
+  rows = hourly_rows(shown(plan.months, portfolio))
   var out = csv.Writer.for_programs(',', line_ending: :lf)
   for at, row in rows {
     invariant out.pending_text() == csv_lines(rows[..at])

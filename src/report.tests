@@ -37,7 +37,8 @@ test "the tables and the mismatch begin with the plan's first month, and what ha
   given.prices[product("base 2028-01")] = asking(98)
   given.prices[product("base 2028-02")] = asking(96)
   given.prices[product("base 2028-03")] = asking(82)
-  plan = Plan(given, from: month_of("2028-02"))
+  given.first_tradable = month_of("2028-02")
+  plan = Plan(given)
   expect summary(plan, given) == """
     Proposed orders
     Buy           Lots     MW  Hours        MWh  EUR/MWh         EUR
@@ -56,7 +57,7 @@ test "the tables and the mismatch begin with the plan's first month, and what ha
 
     """
   hours = forecast_text("2028-02", "2028-03", "10.000,9.000,1.000,0.000")
-  expect hourly_csv(plan).lines()[1..] == hours.lines()[1..]
+  expect hourly_csv(plan, given).lines()[1..] == hours.lines()[1..]
 }
 
 fn cover_and_flag(demand: Power, bought: Mw) -> Text {

@@ -8,7 +8,7 @@ import ./blocks { Definitions, Product, Shape }
 import ./coverage { Distance, Status }
 import ./open_position { OpenPosition, Run }
 import ./orders { Offer, Order }
-import ./period { Period, is_past }
+import ./period { Period }
 import ./portfolio { Portfolio, Side }
 import ./units { LotSize, Mw, Mwh }
 import ./valleys { Valleys }
@@ -23,7 +23,9 @@ pub data Goals {
 }
 
 fn years_of(portfolio: Portfolio) -> List<Period> {
-  Set.of(portfolio.months.map(forecast => forecast.month.year)).map(year => Period.year(year))
+  months = portfolio.months.map(forecast => forecast.month)
+  years = months.filter(month => not portfolio.is_past(month)).map(month => month.year)
+  Set.of(years).map(year => Period.year(year))
 }
 
 fn search(take years: List<Node>, definitions: Definitions) -> List<Order> {
@@ -45,27 +47,24 @@ fn closest_orders(portfolio: Portfolio, goals: Goals) -> List<Order> {
 type Mending { years: List<Node>, closest_months: List<MonthBalance> }
 
 // The list that follows the forecast most closely, and any search that still has to mend it.
-pub type Draft { closest: List<Order>, mending: Mending? = none }
+pub type Draft { portfolio: read Portfolio, closest: List<Order>, mending: Mending? = none }
 
-// `remaining` is the portfolio with just the months that can still be traded.
-pub fn Draft.new(portfolio: Portfolio, remaining: Portfolio, goals: Goals) -> Draft {
-  closest = closest_orders(remaining, goals)
-  if not goals.keep_limits { return Draft { closest } }
+pub fn Draft.new(portfolio: Portfolio, goals: Goals) -> Draft {
+  closest = closest_orders(portfolio, goals)
+  if not goals.keep_limits { return Draft { portfolio, closest } }
 
   closest_months = balance.with_orders(portfolio, closest)
-  has_flagged_row = closest_months.any(
-    balanced => balanced.distance() > 0 and remaining.has_forecast_for(:month(balanced.month))
-  )
-
-  if not has_flagged_row { return Draft { closest } }
-  years = years_of(remaining).map(year => narrowed_year(year, remaining, goals, closest_months))
-  Draft { closest, mending: Mending { years, closest_months } }
+  has_flagged_row =
+    closest_months.any(month => month.distance() > 0 and not portfolio.is_past(month.month))
+  if not has_flagged_row { return Draft { portfolio, closest } }
+  years = years_of(portfolio).map(year => narrowed_year(year, portfolio, goals, closest_months))
+  Draft { portfolio, closest, mending: Mending { years, closest_months } }
 }
 
-pub fn Draft.finish(self, portfolio: Portfolio) -> List<Order> {
+pub fn Draft.finish(self) -> List<Order> {
   mending = @mending else return @closest
-  list = search(mending.years, portfolio.definitions)
-  for at, month in balance.with_orders(portfolio, list) {
+  list = search(mending.years, @portfolio.definitions)
+  for at, month in balance.with_orders(@portfolio, list) {
     if month.distance() > mending.closest_months[at].distance() {
       panic("the closest list worsens no month, so the best one can't")
     }
@@ -74,9 +73,9 @@ pub fn Draft.finish(self, portfolio: Portfolio) -> List<Order> {
   list
 }
 
-// Each period's orders come before those of its parts. None of them delivers before `from`.
-pub fn best_orders(portfolio: Portfolio, goals: Goals, from: YearMonth? = none) -> List<Order> {
-  spec closest = closest_orders(portfolio.starting(from), goals)
+// Each period's orders come before those of its parts.
+pub fn best_orders(portfolio: Portfolio, goals: Goals) -> List<Order> {
+  spec closest = closest_orders(portfolio, goals)
   claim if goals.keep_limits {
     every at, month in balance.with_orders(portfolio, closest) {
       balance.with_orders(portfolio, result)[at].energy_outside_limits()
@@ -86,12 +85,12 @@ pub fn best_orders(portfolio: Portfolio, goals: Goals, from: YearMonth? = none) 
     identical(result, closest)
   }
 
-  // If no month from `from` on is flagged, keeping the limits changes no order.
+  // If only past months are flagged, or none is, keeping the limits changes no order.
   spec has_flagged_row = any month in balance.with_orders(portfolio, closest) {
-    month.is_outside_limits() and not is_past(month.month, from)
+    month.is_outside_limits() and not portfolio.is_past(month.month)
   }
 
   claim has_flagged_row or identical(result, closest)
 
-  Draft(portfolio, portfolio.starting(from), goals).finish(portfolio)
+  Draft(portfolio, goals).finish()
 }

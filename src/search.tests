@@ -378,10 +378,10 @@ test "neither narrowing nor skipping the second search changes an order, even am
   var narrowed = 0
   for seed in 0..200 {
     given = uneven_quarter(seed)
-    draft = Draft(given, given, goals)
+    draft = Draft(given, goals)
     whole = whole_years(given, goals, balance.with_orders(given, draft.closest))
     if 0 < draft.steps_to_finish() < search_steps(whole) { narrowed += 1 }
-    expect (seed, draft.finish(given)) == (seed, search(whole, given.definitions))
+    expect (seed, draft.finish()) == (seed, search(whole, given.definitions))
   }
 
   expect narrowed >= 50
@@ -402,5 +402,5 @@ test "a short peak doesn't lengthen the second search if base can mend the limit
   }
 
   goals = Goals { keep_limits: true }
-  expect 0 < Draft(given, given, goals).steps_to_finish() < 2 * steps_to_draft(given, goals)
+  expect 0 < Draft(given, goals).steps_to_finish() < 2 * steps_to_draft(given, goals)
 }

@@ -23,11 +23,11 @@ fn open(folder: Path, name: Str) -> Sheet {
 pub fn read_portfolio(folder: Path, needs_bids: Bool) -> Portfolio {
   // The months are those of forecast.csv, on the clock of clock-changes.csv.
   claim if succeeds {
-    any open(from, name) returned file {
-      from == folder
+    any open(path, name) returned file {
+      path == folder
         and name == "forecast.csv"
-        and any open(clock_from, clock_name) returned clock {
-          clock_from == folder
+        and any open(clock_path, clock_name) returned clock {
+          clock_path == folder
             and clock_name == "clock-changes.csv"
             and forecast.read_clock_changes(clock) returns on_clock
             and identical(result.clock_changes, on_clock)
@@ -37,10 +37,16 @@ pub fn read_portfolio(folder: Path, needs_bids: Bool) -> Portfolio {
     }
   }
 
+  // Trading starts with the forecast, so none of its months is past.
+  claim if succeeds {
+    result.first_tradable == result.months[0].month
+      and every given in result.months { given.month >= result.first_tradable }
+  }
+
   // Each month is judged by the limits that limits.csv has for it, and no row's period is lost.
   claim if succeeds {
-    any open(from, name) returned file {
-      from == folder
+    any open(path, name) returned file {
+      path == folder
         and name == "limits.csv"
         and market.read_limits(file) returns listed
         and every given in result.months { market.limits_for(given.month, listed) == given.limits }
@@ -50,8 +56,8 @@ pub fn read_portfolio(folder: Path, needs_bids: Bool) -> Portfolio {
 
   // The rest is just what its own file has.
   claim if succeeds {
-    any open(from, name) returned file {
-      from == folder
+    any open(path, name) returned file {
+      path == folder
         and name == "blocks.csv"
         and market.read_definitions(file) returns listed
         and result.definitions == listed
@@ -59,8 +65,8 @@ pub fn read_portfolio(folder: Path, needs_bids: Bool) -> Portfolio {
   }
 
   claim if succeeds {
-    any open(from, name) returned file {
-      from == folder
+    any open(path, name) returned file {
+      path == folder
         and name == "purchases.csv"
         and market.read_purchases(file) returns listed
         and result.existing == listed
@@ -68,8 +74,8 @@ pub fn read_portfolio(folder: Path, needs_bids: Bool) -> Portfolio {
   }
 
   claim if succeeds {
-    any open(from, name) returned file {
-      from == folder
+    any open(path, name) returned file {
+      path == folder
         and name == "prices.csv"
         and market.read_prices(file, needs_bids) returns listed
         and identical(result.prices, listed)
@@ -93,6 +99,7 @@ pub fn read_portfolio(folder: Path, needs_bids: Bool) -> Portfolio {
     months.push(MonthForecast { month, demand, limits })
   }
 
+  first_tradable = months[0].month
   Portfolio {
     months,
     definitions: market.read_definitions(open(folder, "blocks.csv")),
@@ -100,5 +107,6 @@ pub fn read_portfolio(folder: Path, needs_bids: Bool) -> Portfolio {
     prices: market.read_prices(open(folder, "prices.csv"), needs_bids),
     limit_periods: all_limits.keys(),
     clock_changes: changes,
+    first_tradable,
   }
 }

@@ -88,6 +88,7 @@ pub fn read_forecast(sheet: Sheet, changes: ClockChanges) -> List<(YearMonth, Li
   claim if succeeds {
     result.size > 0
       and every at in 1..result.size { result[at - 1].0.months_until(result[at].0) == 1 }
+      and every read_month in result { read_month.0 >= result[0].0 }
   }
 
   rows = sheet.rows<ForecastRow>()

@@ -57,6 +57,7 @@ fn useful_lots(
       and product.period.has(month)
       and prices.ask is not none
       and portfolio.has_forecast_for(product.period)
+      and not portfolio.has_begun(product.period)
   }
 
   claim if is_offered {

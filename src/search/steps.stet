@@ -29,8 +29,8 @@ fn search_steps(years: [Node]) -> i128 {
   })
 }
 
-pub fn steps_to_draft(remaining: Portfolio, goals: Goals) -> i128 {
-  search_steps(closest_years(remaining, goals))
+pub fn steps_to_draft(portfolio: Portfolio, goals: Goals) -> i128 {
+  search_steps(closest_years(portfolio, goals))
 }
 
 pub fn Draft.steps_to_finish(self) -> i128 {

@@ -46,7 +46,8 @@ fn Node.new(
 
   base = choices_of(Product { shape: :base, period }, portfolio, goals)
   peak = choices_of(Product { shape: :peak, period }, portfolio, goals)
-  if portfolio.months.first_where(forecast => period == :month(forecast.month)) is some(forecast) {
+  if portfolio.months.first_where(forecast => period == :month(forecast.month)) is some(forecast)
+      and not portfolio.is_past(forecast.month) {
     position = OpenPosition(forecast, portfolio)
     least_allowed = least_lots(forecast.month, portfolio, goals)
     most_useful = Lots {
@@ -58,7 +59,8 @@ fn Node.new(
     return Node { content: :month(position, furthest), base, peak, least_allowed, most_useful }
   }
 
-  // A month with no forecast gets here too. It has no parts, and so adds nothing to a score.
+  // A month that's past or has no forecast gets here too. With no parts, it adds nothing to a
+  // score.
   parts = period.parts().map(part => Node(part, portfolio, goals, closest_months))
   var least_allowed = Lots {}, most_useful = Lots {}
   for part in parts {
