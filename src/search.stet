@@ -43,7 +43,12 @@ fn closest_orders(portfolio: Portfolio, goals: Goals) -> List<Order> {
   search(closest_years(portfolio, goals), portfolio.definitions)
 }
 
-// A second search, to keep the limits. `closest_months` are as the closest list leaves them.
+// `closest_months` are as the closest list leaves them.
+fn mending_years(portfolio: Portfolio, goals: Goals, closest_months: [MonthBalance]) -> List<Node> {
+  years_of(portfolio).map(year => narrowed_year(year, portfolio, goals, closest_months))
+}
+
+// The second search, before it has run.
 type Mending { years: List<Node>, closest_months: List<MonthBalance> }
 
 // The list that follows the forecast most closely, and any search that still has to mend it.
@@ -57,7 +62,7 @@ pub fn Draft.new(portfolio: Portfolio, goals: Goals) -> Draft {
   has_flagged_row =
     closest_months.any(month => month.distance() > 0 and not portfolio.is_past(month.month))
   if not has_flagged_row { return Draft { portfolio, closest } }
-  years = years_of(portfolio).map(year => narrowed_year(year, portfolio, goals, closest_months))
+  years = mending_years(portfolio, goals, closest_months)
   Draft { portfolio, closest, mending: Mending { years, closest_months } }
 }
 
@@ -91,6 +96,12 @@ pub fn best_orders(portfolio: Portfolio, goals: Goals) -> List<Order> {
   }
 
   claim has_flagged_row or identical(result, closest)
+
+  // Otherwise it gives what the second search finds.
+  claim if goals.keep_limits and has_flagged_row {
+    years = mending_years(portfolio, goals, balance.with_orders(portfolio, closest))
+    result == search(years, portfolio.definitions)
+  }
 
   Draft(portfolio, goals).finish()
 }
