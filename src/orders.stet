@@ -4,6 +4,7 @@ part proofs/orders
 import time { YearMonth }
 import ./blocks { Block, PeakHours, Product, Shape }
 import ./calendar { Hour }
+import ./money { Cents, ExactCost }
 import ./portfolio { Demand, Portfolio, Side }
 import ./units { LotSize, Mw, Mwh, Price, for_one_hour }
 
@@ -21,11 +22,10 @@ fn Offer.lot_power(self) -> Mw {
   }
 }
 
-// In thousandths of a cent, which needs no rounding.
-pub fn Offer.exact_lot_cost(self) -> i128 {
-  claim result == @kw() * @hours * @price.units
+pub fn Offer.exact_lot_cost(self) -> ExactCost {
+  claim i128(result) == @kw() * @hours * @price.units
 
-  i128(@lot_power().units) * @hours * @price.units
+  ExactCost(i128(@lot_power().units) * @hours * @price.units)
 }
 
 // How many of the forecast's hours a product delivers in.
@@ -118,14 +118,12 @@ pub fn Order.energy(self) -> Mwh {
   for_one_hour(@block().power) * @offer.hours
 }
 
-// Past trades can add up to any amount, so an order's cost may not fit in a Eur.
-pub fn Order.cents(self) -> i128 {
+pub fn Order.cents(self) -> Cents {
   // It's within half a cent of the exact cost.
   spec exact = @offer.price.units * @kwh()
-  claim exact - 500 <= result * 1000 <= exact + 500
+  claim exact - 500 <= i128(result) * 1000 <= exact + 500
 
-  cost = i128(@offer.price.units) * @energy().units
-  (cost + if cost < 0 { -500 } else { 500 }) / 1000
+  ExactCost(i128(@offer.price.units) * @energy().units).rounded()
 }
 
 // A holding may not end below zero, or lower than it was if it's below zero already.

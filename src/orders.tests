@@ -1,6 +1,7 @@
 import ./fixtures { asking, bidding, block, portfolio_of, product }
+import ./money { Cents }
 import ./portfolio { Prices }
-import ./units { Eur, EurPerMwh }
+import ./units { EurPerMwh }
 
 test "a product needs a price, and a forecast for all of its months" {
   var given = portfolio_of("2028-02", "2028-06", _ => 10)
@@ -29,11 +30,11 @@ test "an order's cost counts the short day, and is rounded once" {
 test "a peak order has the peak hours, and half a cent is rounded away from zero" {
   var given = portfolio_of("2028-02", "2028-03", _ => 10)
   given.definitions.peak_lot = 0.125
-  (price, cost) = each((EurPerMwh(0.01), Eur(0.32)), (EurPerMwh(-0.01), Eur(-0.32)))
+  (price, cost) = each((EurPerMwh(0.01), Cents(32)), (EurPerMwh(-0.01), Cents(-32)))
   given.prices[product("peak 2028-02")] = asking(price)
   offer = offer_for(product("peak 2028-02"), :buy, given) else panic("it has a price")
   order = Order { offer, lots: 1 }
-  expect (offer.hours, order.energy(), order.cents()) == (21 * 12, 31.5, i128(cost.units))
+  expect (offer.hours, order.energy(), order.cents()) == (21 * 12, 31.5, cost)
 }
 
 test "a sale needs a bid, and a forecast for all of its months" {

@@ -98,13 +98,8 @@ fn order_rows(list: [Order], with_sides: Bool) -> List<List<Text>> {
 
   energy = list.sum(order => order.energy())
   cents = list.sum(order => order.cents())
-  rows.push(["Total", "", "", "", amount(energy), "", euros(cents)])
+  rows.push(["Total", "", "", "", amount(energy), "", cents.in_euros()])
   rows
-}
-
-fn euros(cents: i128) -> Text {
-  (sign, size) = if cents < 0 { ("-", -cents) } else { ("", cents) }
-  "{sign}{size / 100}.{Int(size % 100).zero_pad(2)}".with_commas()
 }
 
 fn order_row(order: Order, with_sides: Bool) -> List<Text> {
@@ -124,7 +119,7 @@ fn order_row(order: Order, with_sides: Bool) -> List<Text> {
     order.offer.hours.with_commas(),
     amount(order.energy()),
     amount(order.offer.price),
-    euros(order.cents()),
+    order.cents().in_euros(),
   ]
 }
 

@@ -1,6 +1,7 @@
 import ./fixtures { asking, block, forecast_text, month_of, portfolio_of, product, weekday_peak }
+import ./money { Cents }
 import ./search { Goals }
-import ./units { Eur, Mw, Power }
+import ./units { EurPerMwh, Mw, Power }
 
 test "the summary has the orders, the months and the flags" {
   var given =
@@ -111,6 +112,6 @@ test "nor does buying back any number of the largest past sales" {
   expect summary(Plan(given), given).count(" 175,680,000,000,000,000.00\n") == 2
 }
 
-test "a total is written like any other cost" (cost: Eur) {
-  expect euros(cost.units) == amount(cost)
+test "a cost is written like a price" (price: EurPerMwh) {
+  expect Cents(price.units).in_euros() == amount(price)
 }

@@ -6,6 +6,7 @@ import time { YearMonth }
 import ./balance { MonthBalance }
 import ./blocks { Definitions, Product, Shape }
 import ./coverage { Distance, Status }
+import ./money { ExactCost }
 import ./open_position { OpenPosition, Run }
 import ./orders { Offer, Order }
 import ./period { Period }

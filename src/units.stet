@@ -1,7 +1,6 @@
 // Amounts are exact decimals, so that the books balance to the kilowatt.
 pub type Mw = Decimal(3)
 pub type Mwh = Decimal(3)
-pub type Eur = Decimal(2)
 pub type EurPerMwh = Decimal(2)
 
 // The ranges of what's read. They keep sums from overflowing, and are far above any real value:

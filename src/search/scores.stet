@@ -2,7 +2,7 @@
 part of search
 
 // Lower is better, and each field only breaks the ties of those before it.
-data Score { breaches: Int = 0, mismatch: Mwh = 0, orders: Int = 0, cost: i128 = 0 }
+data Score { breaches: Int = 0, mismatch: Mwh = 0, orders: Int = 0, cost: ExactCost = 0 }
 Score is Ordered
 
 fn Score.plus(self, other: Score) -> Score {
@@ -25,7 +25,7 @@ fn breaches_at(distance: Distance, furthest: Distance) -> Int {
 const oversold = Score { breaches: 13 * 13 }
 
 // An offer, and what ordering it adds to a score.
-data Choice { offer: Offer, per_order: Score, lot_cost: i128 }
+data Choice { offer: Offer, per_order: Score, lot_cost: ExactCost }
 
 // Returns the better of `as_is` and ordering some lots. It's called for each holding in turn, from
 // the largest for a purchase and from the smallest for a sale. `with_more` carries the best score
