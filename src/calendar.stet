@@ -3,14 +3,35 @@ import time { Date, YearMonth }
 
 pub type HourOfDay = Int where 0 <= it < 24
 
+// A full hour on the clock. 24:00 is the end of the day.
+pub data ClockTime { hour: Int } where 0 <= hour <= 24
+
+pub ClockTime is Shown {
+  fn text(self) -> Text { "{@hour.zero_pad(2)}:00" }
+}
+
+pub ClockTime is FromText {
+  misfit = "must be a full hour, such as 08:00"
+
+  fn read(text: Str) -> ClockTime? {
+    claim if result is some(time) {
+      text.ends_with(":00") and text.bytes[..text.size - 3].parse_digits(10) == time.hour
+    }
+
+    hour = try (try text.strip_suffix(":00")).parse_digits(10)
+    if hour > 24 { return none }
+    ClockTime { hour: Int(hour) }
+  }
+}
+
 // When the clocks go back, two hours in a row have the same name.
 pub data Hour { date: Date, start: HourOfDay }
 
 pub Hour is Shown {
-  fn text(self) -> Text { "{@date} {clock_text(@start)}" }
+  fn text(self) -> Text { "{@date} {@clock_time()}" }
 }
 
-pub fn clock_text(hour: HourOfDay) -> Text { "{hour.zero_pad(2)}:00" }
+pub fn Hour.clock_time(self) -> ClockTime { ClockTime { hour: @start } }
 
 pub type ClockChange = skips(HourOfDay) | repeats(HourOfDay)
 pub type ClockChanges = Map<Date, ClockChange>

@@ -18,3 +18,7 @@ test "a month's hours are in order" {
   expect names.is_sorted()
   expect names[0] == "2028-10-01 00:00" and names[744] == "2028-10-31 23:00"
 }
+
+test "only a full hour of the day is read as a clock time" {
+  expect ClockTime.read(each("25:00", "02:30", "2", ":00", "-1:00")) is none
+}

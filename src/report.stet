@@ -2,7 +2,6 @@
 import csv
 import unicode { Align }
 import ./balance { HourBalance, MonthBalance, Totals }
-import ./calendar
 import ./coverage { Percent, Status }
 import ./omissions
 import ./orders { Order }
@@ -230,7 +229,7 @@ fn hourly_rows(months: [MonthBalance]) -> List<List<Text>> {
 fn hour_row(row: HourBalance) -> List<Text> {
   [
     "{row.hour.date}",
-    calendar.clock_text(row.hour.start),
+    "{row.hour.clock_time()}",
     "{row.forecast}",
     "{row.existing}",
     "{row.proposed}",

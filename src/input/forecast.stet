@@ -1,31 +1,10 @@
 // Reads the clock changes, and the forecast that has to agree with them.
 import csv
-import time { Date, TimeOfDay, YearMonth }
-import ../calendar { ClockChange, ClockChanges, Hour, HourOfDay }
+import time { Date, YearMonth }
+import ../calendar { ClockChanges, ClockTime, Hour }
 import ../portfolio { Demand }
 import ../units { Power }
 import ./sheet { Sheet }
-
-// A full hour on the clock. 24:00 is the end of the day.
-pub data ClockTime { hour: Int } where 0 <= hour <= 24
-
-pub ClockTime is Shown {
-  fn text(self) -> Text { "{@hour.zero_pad(2)}:00" }
-}
-
-pub ClockTime is FromText {
-  misfit = "must be a full hour, such as 08:00"
-
-  fn read(text: Str) -> ClockTime? {
-    claim if result is some(time) {
-      text.ends_with(":00") and text.bytes[..text.size - 3].parse_digits(10) == time.hour
-    }
-
-    hour = try (try text.strip_suffix(":00")).parse_digits(10)
-    if hour > 24 { return none }
-    ClockTime { hour: Int(hour) }
-  }
-}
 
 data ChangeRow { date: Date, from: ClockTime, to: ClockTime }
 ChangeRow is csv.Csv

@@ -14,8 +14,6 @@ test "clock changes are read as the clock's jump" {
   expect changes_of("2028-03-26,02:00,03:00\n2028-03-26,03:00,02:00") fails BadInput {
     message: "c.csv: line 3: 2028-03-26 is listed twice",
   }
-
-  expect ClockTime.read(each("25:00", "02:30", "2", ":00", "-1:00")) is none
 }
 
 // Returns the number of hours in each month, or the first sentence of the refusal.

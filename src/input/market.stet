@@ -2,11 +2,11 @@
 import csv
 import time { YearMonth }
 import ../blocks { Block, Definitions, PeakHours, Product, Shape }
+import ../calendar { ClockTime }
 import ../coverage { Limit, Limits }
 import ../period { Period }
 import ../portfolio { Prices }
 import ../units { LotSize, Price, TradedPower }
-import ./forecast { ClockTime }
 import ./sheet { Sheet }
 
 const weekday_names: [Str; 7] = ["mon", "tue", "wed", "thu", "fri", "sat", "sun"]
