@@ -4,26 +4,13 @@ import time
 import server/scenarios { CommandResult, run_command }
 import ../calendar { ClockChanges }
 import ../fixtures { day, month_of }
+import ../models/spans { Span, month_name, month_number, month_span, year_from }
 import ./helpers { footer, hourly_text, on_stderr, set_forecast, set_market, set_rows, with_folder }
 
-// Lists these years' periods, each with its first and last month, counted from 0 for January 2028.
-fn periods_of_years(first: Int, last: Int) -> List<(Text, Int, Int)> {
-  var periods = List<(Text, Int, Int)>()
-  for year in first..=last {
-    start = (year - 2028) * 12
-    periods.push(("{year}", start, start + 11))
-    for q in 0..4 {
-      periods.push(("{year}-Q{q + 1}", start + 3 * q, start + 3 * q + 2))
-    }
-
-    for month in start..start + 12 { periods.push((month_name(month), month, month)) }
-  }
-
-  periods
-}
-
-fn month_name(month: Int) -> Text {
-  "{2028 + month.floor_div(12)}-{(month.floor_mod(12) + 1).zero_pad(2)}"
+// Lists these years, each followed by its quarters and its months.
+fn periods_of_years(first: Int, last: Int) -> List<Span> {
+  years = List.filled_by(last - first + 1, at => year_from(month_number(first + at, 1)))
+  years.flat_map(year => [year] + year.parts() + year.parts().flat_map(quarter => quarter.parts()))
 }
 
 fn line_naming(words: Str, names: [Text]) -> List<Text> {
@@ -64,7 +51,7 @@ test "every price, purchase and limit that's left out is named, in its file's or
     with scenarios {
   set_time_limit(120s)
   var rng = random.new(each(0..40))
-  first = rng.below(13) - 2
+  first = rng.below(13) - 1
   last = first + rng.below(4)
   (periods, size) = if rng.chance(0.2) {
     (periods_of_years(2020, 2036), 280)
@@ -74,23 +61,23 @@ test "every price, purchase and limit that's left out is named, in its file's or
 
   var prices = "", purchases = "", limits = ""
   var unoffered = List<Text>(), uncounted = List<Text>(), unused = List<Text>()
-  for (name, from, to) in rng.sample(periods, size) {
-    prices.add("peak;{name};80\n")
-    if from < first or last < to { unoffered.push("peak {name}") }
+  for span in rng.sample(periods, size) {
+    prices.add("peak;{span.name()};80\n")
+    if span.first < first or last < span.last { unoffered.push("peak {span.name()}") }
   }
 
   for _ in 0..size {
-    (name, from, to) = periods[rng.below(periods.size)]
+    span = periods[rng.below(periods.size)]
     shape = ["base", "peak"][rng.below(2)]
-    purchases.add("{shape},{name},{rng.below(3)}\n")
-    if to < first or last < from { uncounted.push_unique("{shape} {name}") }
+    purchases.add("{shape},{span.name()},{rng.below(3)}\n")
+    if span.last < first or last < span.first { uncounted.push_unique("{shape} {span.name()}") }
   }
 
   var limited = rng.sample(periods, size)
-  for month in first..=last { limited.push_unique((month_name(month), month, month)) }
-  for (name, from, to) in limited {
-    limits.add("{name},0,1000\n")
-    if to < first or last < from { unused.push(name) }
+  for month in first..=last { limited.push_unique(month_span(month)) }
+  for span in limited {
+    limits.add("{span.name()},0,1000\n")
+    if span.last < first or last < span.first { unused.push(span.name()) }
   }
 
   lines = line_naming("Not considered, since they deliver outside the forecast", unoffered)
@@ -109,17 +96,17 @@ test "every price, purchase and limit that's left out is named, in its file's or
 test "every price that --from rules out is named on one line, in its file's order" with scenarios {
   set_time_limit(120s)
   var rng = random.new(each(0..30))
-  first = rng.below(6) - 4
+  first = rng.below(6) - 3
   last = first + rng.below(20)
   start = first + rng.below(last - first + 1)
   var prices = "", begun = List<Text>(), outside = List<Text>()
-  for (name, from, to) in rng.sample(periods_of_years(2027, 2029), 30) {
+  for span in rng.sample(periods_of_years(2027, 2029), 30) {
     shape = ["base", "peak"][rng.below(2)]
-    prices.add("{shape},{name},{["80,", ",79", "80,79"][rng.below(3)]}\n")
-    if from < first or last < to {
-      outside.push("{shape} {name}")
-    } else if from < start {
-      begun.push("{shape} {name}")
+    prices.add("{shape},{span.name()},{["80,", ",79", "80,79"][rng.below(3)]}\n")
+    if span.first < first or last < span.last {
+      outside.push("{shape} {span.name()}")
+    } else if span.first < start {
+      begun.push("{shape} {span.name()}")
     }
   }
 
@@ -162,10 +149,10 @@ test "every March and October with no clock change of its own is named, in calen
     with scenarios {
   set_time_limit(120s)
   var rng = random.new(each(0..30))
-  first = rng.below(12)
+  first = 1 + rng.below(12)
   last = first + rng.below(15)
   var changes: ClockChanges = Map(), rows = List<Text>(), missing = List<Text>()
-  for month in -12..36 {
+  for month in -11..=36 {
     name = month_name(month)
     if rng.chance(0.5) {
       days = time.days_in_month(month_of(name).year, month_of(name).month)
@@ -184,7 +171,10 @@ test "every March and October with no clock change of its own is named, in calen
     set_forecast(month_name(first), month_name(last), _ => 6, changes)
     set_rows("clock-changes", rows.join("\n"))
     set_rows("purchases", "base,2028,6")
-    set_rows("limits", List.filled_by(last / 12 + 1, years => "{2028 + years},0,1000").join("\n"))
+    set_rows(
+      "limits",
+      List.filled_by(last.ceil_div(12), years => "{2028 + years},0,1000").join("\n"),
+    )
     run = run_command("in")
     expect (footer(run), run.stderr, run.exit_code) == (lines, on_stderr(lines), 0)
   })

@@ -1,6 +1,6 @@
 // Years, quarters and months as plain numbers, so that tests needn't rely on Period.
 
-// Months are numbered on from January 2028, so 0 is December 2027 and 13 is January 2029.
+// Month 1 is January 2028, so 0 is December 2027 and 13 is January 2029.
 pub data Span { first: Int, last: Int }
 
 pub fn Span.has(self, month: Int) -> Bool { @first <= month <= @last }
@@ -18,6 +18,9 @@ pub fn Span.name(self) -> Text {
     else => "{year}"
   }
 }
+
+pub fn month_name(month: Int) -> Text { month_span(month).name() }
+pub fn month_number(year: Int, month: Int) -> Int { (year - 2028) * 12 + month }
 
 pub fn Span.parts(self) -> List<Span> {
   match @last - @first {
