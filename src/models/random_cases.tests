@@ -1,11 +1,12 @@
-// Makes up cases, both as the program sees them and as the models do.
+// Makes up cases in plain numbers, from which the program and the models each get their own form.
 import random
+import ../calendar
 import ../coverage { Limits, Percent }
-import ../fixtures { block, month_of, peak_between, portfolio_of, product }
+import ../fixtures { block, german_changes, month_of, peak_between, portfolio_of, product }
 import ../portfolio { Portfolio, Prices }
 import ../units { EurPerMwh, Mw, Price }
 import ./market { HourKind, Market, Month, Quote }
-import ./spans { Span, month_span, quarter_from, year_from }
+import ./spans { Span, month_name, month_number, month_span, quarter_from, year_from }
 
 pub const across_2028: List<Span> = [
   year_from(1),
@@ -28,6 +29,127 @@ pub data Draw {
   has_begun: Bool = false,  // Trading starts in any month of the forecast.
 }
 
+// Peak is the hours from `start` up to `end`, from Monday to `last_weekday`.
+data Peak { start: Int, end: Int, last_weekday: Int }
+data Trade { is_peak: Bool, span: Span, kw: Int }
+
+// The two lists that are by month begin with the forecast's first.
+pub type Case {
+  draw: Draw,
+  demand_by_month: List<List<Int>>,  // The kW in each six hours of a day.
+  limits_by_month: List<(Int, Int)>,
+  peak: Peak,
+  base_lot: Int,
+  peak_lot: Int,
+  trades: List<Trade>,
+  quotes: List<Quote>,
+  first_tradable: Int,
+}
+
+// It draws from few values, so that there are often ties.
+pub fn random_case(seed: Int, draw: Draw, quote_count: Size) -> Case {
+  var rng = random.new(seed)
+  month_count = draw.forecast.last - draw.forecast.first + 1
+  demand_by_month = draw.demand(edit rng, month_count)
+  (start, end, last_weekday) = [(8, 20, 5), (6, 18, 7), (0, 6, 7), (0, 24, 7)][rng.below(4)]
+  (base_lot, peak_lot) = [(1000, 1000), (1000, 1500), (1300, 1000)][rng.below(3)]
+  Case {
+    draw,
+    demand_by_month,
+    peak: Peak { start, end, last_weekday },
+    base_lot,
+    peak_lot,
+    trades: draw.trades(edit rng),
+    quotes: draw.quotes(edit rng, base_lot, peak_lot, quote_count),
+    limits_by_month: List.filled_by(month_count, _ => draw.limits[rng.below(draw.limits.size)]),
+    first_tradable: draw.forecast.first + if draw.has_begun { rng.below(month_count) } else { 0 },
+  }
+}
+
+fn Draw.demand(self, edit rng: random.Rng, month_count: Size) -> List<List<Int>> {
+  patterns =
+    List.filled_by(@pattern_count, _ => List.filled_by(4, _ => 500 * rng.below(2 * @top_mw + 1)))
+  List.filled_by(month_count, _ => patterns[rng.below(patterns.size)])
+}
+
+fn Draw.trades(self, edit rng: random.Rng) -> List<Trade> {
+  var trades: List<Trade> = [
+    Trade { is_peak: false, span: year_from(1), kw: 250 * rng.below(3) },
+    Trade { is_peak: true, span: quarter_from(1), kw: 500 * rng.below(3) },
+  ]
+  if not @has_sales { return trades }
+
+  // Each month trades once more, to hold anything from -1 MW to the top demand.
+  for month in @forecast.first..=@forecast.last {
+    for is_peak in [false, true] {
+      var wanted = 250 * rng.below(4 * @top_mw + 5) - 1000
+      if month > @forecast.first and rng.chance(0.6) { wanted = held(trades, is_peak, month - 1) }
+      kw = wanted - held(trades, is_peak, month)
+      trades.push(Trade { is_peak, span: month_span(month), kw })
+    }
+  }
+
+  trades
+}
+
+fn held(trades: [Trade], is_peak: Bool, month: Int) -> Int {
+  trades.filter(trade => trade.is_peak == is_peak and trade.span.has(month)).sum(trade => trade.kw)
+}
+
+fn Draw.quotes(
+  self,
+  edit rng: random.Rng,
+  base_lot: Int,
+  peak_lot: Int,
+  count: Size,
+) -> List<Quote> {
+  var quotes = List<Quote>()
+  for (is_peak, lot) in [(false, base_lot), (true, peak_lot)] {
+    if rng.chance(0.2) { continue }
+    for span in @spans {
+      price = [-500, 7000, 8000, 8001][rng.below(4)]
+      quotes.push(Quote { name: product_name(is_peak, span), is_peak, span, lot, price })
+    }
+  }
+
+  quotes = rng.sample(quotes, min(quotes.size, count))
+  for edit quote in quotes {
+    if @has_sales and rng.chance(0.75) {
+      spread = [0, 1, 900][rng.below(3)]
+      quote.bid = quote.price.map(price => price - spread)
+      if rng.chance(0.35) { quote.price = none }
+    }
+  }
+
+  quotes
+}
+
+fn product_name(is_peak: Bool, span: Span) -> Text {
+  "{if is_peak { "peak" } else { "base" }} {span.name()}"
+}
+
+// The case as the program sees it.
+pub fn Case.portfolio(self) -> Portfolio {
+  forecast = @draw.forecast
+  var given = portfolio_of(month_name(forecast.first), month_name(forecast.last), hour => {
+    at = month_number(hour.date.year, hour.date.month) - forecast.first
+    Mw.units(@demand_by_month[at][hour.start / 6])
+  })
+
+  for at, (min, max) in @limits_by_month {
+    given.months[at].limits = Limits { min: Percent(min), max: Percent(max) }
+  }
+
+  given.definitions.peak_hours = peak_between(@peak.start, @peak.end, @peak.last_weekday)
+  given.definitions.base_lot = Mw.units(@base_lot)
+  given.definitions.peak_lot = Mw.units(@peak_lot)
+  given.existing =
+    @trades.map(trade => block(product_name(trade.is_peak, trade.span), Mw.units(trade.kw)))
+  for quote in @quotes { given.prices[product(quote.name)] = prices_of(quote) }
+  given.first_tradable = month_of(month_name(@first_tradable))
+  given
+}
+
 pub fn prices_of(quote: Quote) -> Prices {
   Prices {
     ask: quote.price.map(cents => price_of(cents)),
@@ -37,108 +159,27 @@ pub fn prices_of(quote: Quote) -> Prices {
 
 fn price_of(cents: Int) -> Price { EurPerMwh.units(cents) }
 
-// Makes up one case, both as the program sees it and as the model does. It draws from few values,
-// so that there are often ties.
-pub fn random_case(seed: Int, draw: Draw, quote_count: Size) -> (Portfolio, Market) {
-  var rng = random.new(seed)
-  patterns = List.filled_by(
-    draw.pattern_count,
-    _ => List.filled_by(4, _ => 500 * rng.below(2 * draw.top_mw + 1)),
-  )
-  by_month = List.filled_by(
-    draw.forecast.last - draw.forecast.first + 1,
-    _ => patterns[rng.below(patterns.size)],
-  )
-  (first, last) = (month_span(draw.forecast.first), month_span(draw.forecast.last))
-  var given = portfolio_of(first.name(), last.name(), hour => {
-    number = (hour.date.year - 2028) * 12 + hour.date.month
-    Mw.units(by_month[number - draw.forecast.first][hour.start / 6])
-  })
+// The case as the models see it. No list may have what reaches outside the tradable months.
+pub fn Case.market(self) -> Market {
+  tradable = Span { first: @first_tradable, last: @draw.forecast.last }
+  Market {
+    quotes: @quotes.filter(quote => tradable.covers(quote.span)),
+    months: List.filled_by(@demand_by_month.size, at => @month_at(at)),
+    top_mw: @draw.top_mw,
+    short_mw: if @draw.has_sales { 1 } else { 0 },
+  }
+}
 
-  (from, to, last_weekday) = [(8, 20, 5), (6, 18, 7), (0, 6, 7), (0, 24, 7)][rng.below(4)]
-  given.definitions.peak_hours = peak_between(from, to, last_weekday)
-  (base_lot, peak_lot) = [(1000, 1000), (1000, 1500), (1300, 1000)][rng.below(3)]
-  given.definitions.base_lot = Mw.units(base_lot)
-  given.definitions.peak_lot = Mw.units(peak_lot)
-  (year_base, q1_peak) = (250 * rng.below(3), 500 * rng.below(3))
-  given.existing = [
-    block("base 2028", Mw.units(year_base)),
-    block("peak 2028-Q1", Mw.units(q1_peak)),
-  ]
-
-  // Each month trades once more, to hold anything from -1 MW to the top demand.
-  var holdings = List<[Int; 2]>()
-  for number in draw.forecast.first..=draw.forecast.last {
-    var held = [
-      if 1 <= number <= 12 { year_base } else { 0 },
-      if 1 <= number <= 3 { q1_peak } else { 0 },
-    ]
-    if draw.has_sales {
-      for at, shape in ["base", "peak"] {
-        var wanted = 250 * rng.below(4 * draw.top_mw + 5) - 1000
-        if holdings.last() is some(before) and rng.chance(0.6) { wanted = before[at] }
-        given.existing.push(
-          block("{shape} {month_span(number).name()}", Mw.units(wanted - held[at]))
-        )
-        held[at] = wanted
-      }
-    }
-
-    holdings.push(held)
+fn Case.month_at(self, at: Int) -> Month {
+  number = @draw.forecast.first + at
+  (base, peak) = (held(@trades, false, number), held(@trades, true, number))
+  var kinds = Map<HourKind, Int>()
+  for hour in calendar.hours_of_month(month_of(month_name(number)), german_changes()) {
+    is_peak = hour.date.weekday() <= @peak.last_weekday and @peak.start <= hour.start < @peak.end
+    existing = base + if is_peak { peak } else { 0 }
+    kinds.increment(HourKind { is_peak, demand: @demand_by_month[at][hour.start / 6], existing })
   }
 
-  var quotes = List<Quote>()
-  for (shape, lot) in [("base", base_lot), ("peak", peak_lot)] {
-    if rng.chance(0.2) { continue }
-    for span in draw.spans {
-      price = [-500, 7000, 8000, 8001][rng.below(4)]
-      quotes.push(Quote {
-        name: "{shape} {span.name()}",
-        is_peak: shape == "peak",
-        span,
-        lot,
-        price,
-      })
-    }
-  }
-
-  quotes = rng.sample(quotes, min(quotes.size, quote_count))
-  for edit quote in quotes {
-    if draw.has_sales and rng.chance(0.75) {
-      spread = [0, 1, 900][rng.below(3)]
-      quote.bid = quote.price.map(price => price - spread)
-      if rng.chance(0.35) { quote.price = none }
-    }
-
-    given.prices[product(quote.name)] = prices_of(quote)
-  }
-
-  var months = List<Month>()
-  for edit month in given.months {
-    number = draw.forecast.first + months.size
-    held = holdings[months.size]
-    var kinds = Map<HourKind, Int>()
-    for demand in month.demand {
-      is_peak = demand.hour.date.weekday() <= last_weekday and from <= demand.hour.start < to
-      existing = held[0] + if is_peak { held[1] } else { 0 }
-      kinds.increment(HourKind { is_peak, demand: demand.power.units, existing })
-    }
-
-    (min_percent, max_percent) = draw.limits[rng.below(draw.limits.size)]
-    month.limits = Limits { min: Percent(min_percent), max: Percent(max_percent) }
-    months.push(Month { number, kinds, min_percent, max_percent, held })
-  }
-
-  // What reaches outside the forecast keeps its price, but no list may have it.
-  quotes.retain(quote => draw.forecast.covers(quote.span))
-
-  // Nor may a list have what delivers in any month before trading starts.
-  if draw.has_begun {
-    number = draw.forecast.first + rng.below(months.size)
-    quotes.retain(quote => quote.span.first >= number)
-    given.first_tradable = month_of(month_span(number).name())
-  }
-
-  short_mw = if draw.has_sales { 1 } else { 0 }
-  (given, Market { quotes, months, top_mw: draw.top_mw, short_mw })
+  (min_percent, max_percent) = @limits_by_month[at]
+  Month { number, kinds, min_percent, max_percent, held: [base, peak] }
 }

@@ -62,7 +62,8 @@ fn Market.outcome_of(self, plan: Plan) -> Outcome {
 
 fn expect_best(seed: Int, goals: Goals, draw: Draw = Draw {}) {
   quote_count = (if goals.keep_limits { 4 } else { 5 }) - if draw.has_sales { 1 } else { 0 }
-  var (given, market) = random_case(seed, draw, quote_count)
+  drawn = random_case(seed, draw, quote_count)
+  var (given, market) = (drawn.portfolio(), drawn.market())
   market.set_closest_distances(given, goals)
   ours = market.outcome_of(Plan(given, goals))
   expect every_list.best_rank(market, goals) == ours.rank(goals)
@@ -85,7 +86,8 @@ fn expect_best_of_many(seed: Int, goals: Goals, top_mw: Int, has_begun: Bool = f
     has_begun,
   }
 
-  var (given, market) = random_case(seed, draw, spans.size * (1 + rng.below(2)))
+  drawn = random_case(seed, draw, spans.size * (1 + rng.below(2)))
+  var (given, market) = (drawn.portfolio(), drawn.market())
   market.set_closest_distances(given, goals)
   expect market.outcome_of(Plan(given, goals)).rank(goals) == plain_search.best_rank(market, goals)
 }
@@ -160,7 +162,7 @@ test "the plain search agrees with trying every list" {
   goals = each(all_goals)
   spans = across_2028 + [month_span(0)]
   draw = Draw { forecast: Span { first: 0, last: 12 }, spans, limits: any_limits }
-  (_, market) = random_case(each(0..15), draw, 4)
+  market = random_case(each(0..15), draw, 4).market()
   expect every_list.best_rank(market, goals) == plain_search.best_rank(market, goals)
 }
 
@@ -201,7 +203,7 @@ test "no allowed list is better when a year, its quarter and its month are trade
 test "the plain search agrees with trying every list that may sell" {
   set_time_limit(120s)
   goals = Goals { ..each(all_goals), sell: true }
-  (_, market) = random_case(each(0..15), year_with_sales, 3)
+  market = random_case(each(0..15), year_with_sales, 3).market()
   expect every_list.best_rank(market, goals) == plain_search.best_rank(market, goals)
 }
 
