@@ -70,10 +70,13 @@ pub fn offer_for(product: Product, side: Side, portfolio: Portfolio) -> Offer? {
 }
 
 fn delivery_hours(product: Product, portfolio: Portfolio) -> Int {
+  claim result == hours_delivered(product, portfolio)
+
   peak = portfolio.definitions.peak_hours
-  portfolio.months.sum(
-    month => month.demand.count(demand => product.delivers_in(demand.hour, peak))
-  )
+  portfolio.months.sum(forecast => {
+    if not product.period.has(forecast.month) { return 0 }
+    forecast.demand.count(demand => product.delivers_in(demand.hour, peak))
+  })
 }
 
 // Returns the most lots by which a list may lower a month's holding.

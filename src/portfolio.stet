@@ -7,7 +7,9 @@ import ./period { Period }
 import ./units { Mw, Power, Price }
 
 pub data Demand { hour: Hour, power: Power }
+
 pub data MonthForecast { month: YearMonth, demand: List<Demand>, limits: Limits }
+  where every listed in demand { listed.hour.date.year_month() == month }
 
 pub type Side = buy | sell
 
